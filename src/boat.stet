@@ -1,0 +1,19 @@
+// What the crew enters: the banks, the cylinders, the temperatures and the compressor.
+import ./gas { Bar, Liters, Temperature }
+import ./valve { Volume }
+
+// The highest pressures in diving's storage banks are about 450 bar.
+pub type Gauge = Bar where 0 <= it <= 500
+pub type Rating = Bar where 1 <= it <= 500
+pub type LitersPerMinute = Liters where 1 <= it <= 100_000
+
+pub data Bank { name: Text, volume: Volume, pressure: Gauge }
+pub data Cylinder { name: Text, volume: Volume, pressure: Gauge, rated: Rating, is_overdue: Bool }
+
+pub data Boat {
+  filling: Temperature,
+  sea: Temperature,
+  compressor: LitersPerMinute,
+  banks: List<Bank>,
+  cylinders: List<Cylinder>,
+}

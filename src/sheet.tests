@@ -1,0 +1,90 @@
+const settings = "filling 35 C\nsea 26 C\ncompressor 250 L/min\n"
+
+// Returns the message for a sheet that has these lines after its three settings.
+fn refusal(lines: Str) -> Text {
+  _ = read(settings + lines) catch e { return e.message }
+  "accepted"
+}
+
+test "reads a sheet, in any case and order, with comments and Windows line ends" {
+  lines = [
+    "\u{feff}# Tuesday",
+    "Bank Aft 50 l 300 BAR",
+    "",
+    "  cylinder #7\t11.1 L 0 bar rated 206.8 bar",
+    "cylinder مريم 15 L 40 bar rated 232 bar OVERDUE",
+    "sea 26.5 °C",
+    "filling -3 c",
+    "compressor 250 L/min",
+  ]
+
+  expect read(lines.join("\r\n")) == Boat {
+    filling: -3,
+    sea: 26.5,
+    compressor: 250,
+    banks: [Bank { name: "Aft", volume: 50, pressure: 300 }],
+    cylinders: [
+      Cylinder { name: "#7", volume: 11.1, pressure: 0, rated: 206.8, is_overdue: false },
+      Cylinder { name: "مريم", volume: 15, pressure: 40, rated: 232, is_overdue: true },
+    ],
+  }
+}
+
+test "any sheet that's written out reads back the same" (boat: Boat) {
+  var named = boat
+  var text = "filling {boat.filling} C\nsea {boat.sea} C\ncompressor {boat.compressor} L/min\n"
+  for at, edit bank in named.banks {
+    bank.name = "B{at}"
+    text += "bank {bank.name} {bank.volume} L {bank.pressure} bar\n"
+  }
+
+  for at, edit it in named.cylinders {
+    it.name = "C{at}"
+    mark = if it.is_overdue { "overdue" } else { "" }
+    text += "cylinder {it.name} {it.volume} L {it.pressure} bar rated {it.rated} bar {mark}\n"
+  }
+
+  expect read(text) == named
+}
+
+test "a mark that might mean overdue is never passed over" {
+  mark = each("overdeu", "# overdue", "overdue!", "overdue no", "(overdue)")
+  expect refusal("cylinder 1 12 L 50 bar rated 232 bar {mark}")
+    == `line 4: expected a line such as "cylinder NAME 12 L 50 bar rated 232 bar [overdue]"`
+}
+
+test "nothing may be listed twice" {
+  size = "12 L 50 bar rated 232 bar"
+  expect refusal("cylinder a1 {size} overdue\ncylinder A1 {size}")
+    == "line 5: cylinder A1 is listed twice"
+  expect refusal("bank 1 50 L 9 bar\nbank 1 50 L 9 bar") == "line 5: bank 1 is listed twice"
+  expect refusal("sea 20 C") == "line 4: sea is listed twice"
+  expect refusal("bank 1 50 L 9 bar\ncylinder 1 {size}") == "accepted"
+}
+
+test "a wrong word, unit or number is refused" {
+  expect refusal("tank 1")
+    == `line 4: expected filling, sea, compressor, bank or cylinder, but found "tank"`
+  expect refusal("bank A 50 L 3000 psi")
+    == `line 4: expected a line such as "bank NAME 50 L 300 bar"`
+  expect refusal("bank A 11.15 L 300 bar")
+    == `line 4: expected a number with at most one decimal place, but found "11.15"`
+  expect refusal("bank A\u{1b} 50 L 300 bar")
+    == "line 4: a name can't have a control character in it"
+  expect refusal("bank A 0 L 300 bar") == "line 4: a size has to be from 0.1 to 100000 L"
+  expect refusal("bank A 50 L 500.1 bar") == "line 4: a pressure has to be from 0 to 500 bar"
+  expect refusal("bank A 50 L -1 bar") == "line 4: a pressure has to be from 0 to 500 bar"
+  expect refusal("cylinder 1 12 L 0 bar rated 3000 bar")
+    == "line 4: a rated pressure has to be from 1 to 500 bar"
+  expect refusal("filling 95 C") == "line 4: a temperature has to be from -20 to 80 C"
+  expect refusal("compressor 0 L/min")
+    == "line 4: the compressor's rate has to be from 1 to 100000 L/min"
+}
+
+test "each setting is needed" {
+  expect read("") fails SheetError { message: `a line such as "filling 35 C" is missing` }
+  expect read("filling 35 C") fails SheetError { message: `a line such as "sea 26 C" is missing` }
+  expect read("filling 35 C\nsea 26 C") fails SheetError {
+    message: `a line such as "compressor 250 L/min" is missing`,
+  }
+}
