@@ -1,0 +1,100 @@
+// Turns a list of connections into steps. Any list gives a safe plan, so the search that proposes
+// the connections can't break a rule.
+import ./gas { Density }
+import ./station { Station, is_within }
+import ./valve { Vessel, equalize }
+
+// A bank and a cylinder, by their positions on the sheet.
+pub data Connection { bank: Size, cylinder: Size }
+
+pub data Change { before: Density, after: Density }
+pub data Step { connection: Connection, bank: Change, cylinder: Change }
+
+// The steps, and each vessel as the last of them leaves it.
+pub type Plan {
+  pub readonly steps: List<Step>,
+  pub readonly banks: List<Vessel>,
+  pub readonly cylinders: List<Vessel>,
+}
+
+spec fn keeps_the_rules(station: Station, step: Step) -> Bool {
+  bank = station.boat.banks.get(step.connection.bank) else return false
+  cylinder = station.boat.cylinders.get(step.connection.cylinder) else return false
+  gained = (step.cylinder.after - step.cylinder.before) * cylinder.volume.units
+  lost = (step.bank.before - step.bank.after) * bank.volume.units
+
+  not cylinder.is_overdue
+    and is_within(station.filling, station.sea, step.cylinder.after, cylinder.rated)
+    and step.cylinder.before < step.cylinder.after <= step.bank.after < step.bank.before
+    and gained <= lost
+}
+
+spec fn bank_after(station: Station, steps: [Step], bank: Size) -> Density {
+  last =
+    steps.last() else return station.filling.density(station.boat.banks.get(bank)?.pressure else 0)
+  if last.connection.bank == bank {
+    last.bank.after
+  } else {
+    bank_after(station, steps[..steps.size - 1], bank)
+  }
+}
+
+spec fn cylinder_after(station: Station, steps: [Step], cylinder: Size) -> Density {
+  last = steps.last()
+    else return station.filling.density(station.boat.cylinders.get(cylinder)?.pressure else 0)
+  if last.connection.cylinder == cylinder {
+    last.cylinder.after
+  } else {
+    cylinder_after(station, steps[..steps.size - 1], cylinder)
+  }
+}
+
+// Every step keeps the rules, and starts from what the steps before it left.
+pub spec fn is_safe(station: Station, steps: [Step]) -> Bool {
+  every at, step in steps {
+    keeps_the_rules(station, step)
+      and step.bank.before == bank_after(station, steps[..at], step.connection.bank)
+      and step.cylinder.before == cylinder_after(station, steps[..at], step.connection.cylinder)
+  }
+}
+
+// Makes the connections in order, and leaves out those that would move no air or that lead to an
+// overdue cylinder.
+pub fn carry_out(station: Station, connections: [Connection]) -> Plan {
+  claim is_safe(station, result.steps)
+  claim result.cylinders.size == station.boat.cylinders.size
+  claim every at, cylinder in result.cylinders {
+    cylinder.density == cylinder_after(station, result.steps, at)
+  }
+
+  var banks = List.filled_by(station.boat.banks.size, at => station.bank_at_start(at))
+  var cylinders = List.filled_by(station.boat.cylinders.size, at => station.cylinder_at_start(at))
+  var steps = List<Step>()
+  for connection in connections {
+    invariant is_safe(station, steps)
+    invariant banks.size == station.boat.banks.size
+      and cylinders.size == station.boat.cylinders.size
+    invariant every at, it in banks {
+      it.volume == station.boat.banks[at].volume and it.density == bank_after(station, steps, at)
+    }
+
+    invariant every at, it in cylinders {
+      it.volume == station.boat.cylinders[at].volume
+        and it.density == cylinder_after(station, steps, at)
+    }
+
+    if station.boat.cylinders[connection.cylinder].is_overdue { continue }
+    edit bank = banks[connection.bank]
+    edit cylinder = cylinders[connection.cylinder]
+    (bank_before, cylinder_before) = (bank.density, cylinder.density)
+    equalize(edit bank, edit cylinder, station.full_density(connection.cylinder))
+    if cylinder.density == cylinder_before { continue }
+    steps.push(Step {
+      connection,
+      bank: Change { before: bank_before, after: bank.density },
+      cylinder: Change { before: cylinder_before, after: cylinder.density },
+    })
+  }
+
+  Plan { steps, banks, cylinders }
+}
