@@ -1,0 +1,66 @@
+// How each cylinder ends up, and what's left for the compressor.
+import ./air { Air }
+import ./boat { LitersPerMinute }
+import ./gas { Density }
+import ./plan { Plan }
+import ./station { Station }
+
+// A compressor is rated in liters of free air, at 20 °C and one standard atmosphere.
+const free_air: Density =
+  (Air(20.0).density(1.01325, guess: 0.0) * 1e6).to_int() else panic("a density is finite")
+
+pub type Status = full | short
+
+pub data Row {
+  cylinder: Size,
+  status: Status,
+  density: Density,
+  missing: Int,  // The air that would make it full, counted as in `Vessel.amount`.
+}
+
+pub fn summarize(station: Station, plan: Plan) -> List<Row> {
+  require plan.cylinders.size == station.boat.cylinders.size
+
+  claim every at, cylinder in station.boat.cylinders {
+    result.count(row => row.cylinder == at) == if cylinder.is_overdue { 0 } else { 1 }
+  }
+
+  claim every row in result {
+    row.cylinder < plan.cylinders.size
+      and row.density == plan.cylinders[row.cylinder].density
+      and (row.status is :full) == (row.density >= station.full_density(row.cylinder))
+      and (row.status is :full) == (row.missing == 0)
+      and if row.status is :short {
+        row.density * station.boat.cylinders[row.cylinder].volume.units + row.missing
+          == station.full_density(row.cylinder) * station.boat.cylinders[row.cylinder].volume.units
+      }
+  }
+
+  var rows = List<Row>()
+  for at, cylinder in station.boat.cylinders {
+    invariant every other, it in station.boat.cylinders {
+      rows.count(row => row.cylinder == other) == if other >= at or it.is_overdue { 0 } else { 1 }
+    }
+
+    if cylinder.is_overdue { continue }
+    density = plan.cylinders[at].density
+    gap = station.full_density(at) - density
+    rows.push(
+      if gap <= 0 {
+        Row { cylinder: at, status: :full, density, missing: 0 }
+      } else {
+        Row { cylinder: at, status: :short, density, missing: gap * cylinder.volume.units }
+      }
+    )
+  }
+
+  rows
+}
+
+// The fewest whole minutes in which the compressor delivers all that's missing.
+pub fn compressor_minutes(rows: [Row], rate: LitersPerMinute) -> Int {
+  claim result * rate.units * free_air >= rows.sum(row => row.missing)
+  claim (result - 1) * rate.units * free_air < rows.sum(row => row.missing)
+
+  rows.sum(row => row.missing).ceil_div(rate.units * free_air)
+}
