@@ -1,0 +1,134 @@
+// The page that the crew works from.
+import unicode
+import ./plan { Plan, Step, is_safe }
+import ./station { Station }
+import ./summary { Row, compressor_minutes, summarize }
+
+pub fn report(station: Station, plan: Plan) -> Text {
+  proved require is_safe(station, plan.steps)
+
+  rows = summarize(station, plan)
+  sections = [
+    warnings(station),
+    checklist(station, plan.steps),
+    cylinders_after(station, rows),
+    banks_after(station, plan),
+    totals(station, rows),
+  ]
+
+  sections.filter(section => not section.is_empty()).join("\n")
+}
+
+fn warnings(station: Station) -> Text {
+  var text = ""
+  for at, cylinder in station.boat.cylinders {
+    if cylinder.is_overdue {
+      text += "DO NOT FILL cylinder {cylinder.name}: it's overdue for testing.\n"
+    }
+
+    if cylinder.pressure > station.stops[at] {
+      text += "WARNING: cylinder {cylinder.name} is already above its safe {station.stops[at]} bar.\n"
+    }
+  }
+
+  if station.boat.sea > station.boat.filling {
+    text += "The sea is warmer than the filling, so fills stop below the rated pressure.\n"
+  }
+
+  text
+}
+
+fn checklist(station: Station, steps: [Step]) -> Text {
+  var text = "VALVE CHECKLIST, at {station.boat.filling} C\n"
+  if steps.is_empty() { return text + "There's nothing to connect.\n" }
+
+  cells = List.filled_by(steps.size, at => step_cells(station, at + 1, steps[at]))
+  for at, line in unicode.format_table(cells, [:left, :right]).lines() {
+    cylinder = steps[at].connection.cylinder
+    if at == 0 or steps[at - 1].connection.cylinder != cylinder {
+      name = station.boat.cylinders[cylinder].name
+      start = station.filling.reading(steps[at].cylinder.before)
+      text += "Connect cylinder {name}, at {start} bar. Never go above {station.stops[cylinder]} bar.\n"
+    }
+
+    text += "  {line}\n"
+  }
+
+  text
+}
+
+fn step_cells(station: Station, number: Int, step: Step) -> List<Text> {
+  bank_before = station.filling.reading(step.bank.before)
+  bank_after = station.filling.reading(step.bank.after)
+  reached = station.filling.reading(step.cylinder.after)
+  is_stopped = reached == station.stops[step.connection.cylinder]
+
+  [
+    "[ ]",
+    "{number}.",
+    "Open bank {station.boat.banks[step.connection.bank].name}",
+    if is_stopped {
+      "STOP and close at {reached} bar"
+    } else {
+      "close when equal, at {reached} bar"
+    },
+    "(bank {bank_before} -> {bank_after})",
+  ]
+}
+
+fn cylinders_after(station: Station, rows: [Row]) -> Text {
+  var cells: List<List<Text>> = [
+    [
+      "Cylinder",
+      "Status",
+      "Rated",
+      "At {station.boat.filling} C",
+      "In the sea at {station.boat.sea} C",
+      "Top up to",
+    ],
+  ]
+
+  for row in rows {
+    cylinder = station.boat.cylinders[row.cylinder]
+    var line: List<Text> = [
+      cylinder.name,
+      row.status.name,
+      "{cylinder.rated}",
+      "{station.filling.reading(row.density)}",
+      "{station.sea.reading(row.density)}",
+    ]
+
+    if row.status is :short { line.push("{station.stops[row.cylinder]}") }
+    cells.push(line)
+  }
+
+  "SUMMARY, in bar\n" + unicode.format_table(cells, [:left, :left, :right, :right, :right, :right])
+}
+
+fn banks_after(station: Station, plan: Plan) -> Text {
+  if plan.banks.is_empty() { return "" }
+  var cells: List<List<Text>> = [["Bank", "Before", "After"]]
+  for at, bank in station.boat.banks {
+    cells.push([bank.name, "{bank.pressure}", "{station.filling.reading(plan.banks[at].density)}"])
+  }
+
+  unicode.format_table(cells, [:left, :right, :right])
+}
+
+fn totals(station: Station, rows: [Row]) -> Text {
+  full = rows.count(row => row.status is :full)
+  minutes = compressor_minutes(rows, station.boat.compressor)
+  time = if minutes == 0 {
+    "none"
+  } else {
+    "{duration(minutes)} at {station.boat.compressor.text().without_trailing_zeros()} L/min"
+  }
+
+  "{full} full, {rows.size - full} short.\nCompressor time remaining: {time}.\n"
+}
+
+fn duration(minutes: Int) -> Text {
+  if minutes < 60 { "{minutes} min" } else { "{minutes / 60} h {minutes % 60} min" }
+}
+
+expect duration(59) == "59 min" and duration(60) == "1 h 0 min" and duration(135) == "2 h 15 min"
