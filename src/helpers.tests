@@ -1,3 +1,4 @@
+import random
 import ./sheet
 import ./station { Station }
 
@@ -5,3 +6,22 @@ pub const settings = "filling 35 C\nsea 26 C\ncompressor 250 L/min\n"
 
 // A station with the usual settings, and these lines for its banks and cylinders.
 pub fn station_of(lines: [Str]) -> Station { Station(sheet.read(settings + lines.join("\n"))) }
+
+// A station such as a real boat might have, with mixed sizes and ratings, and often too little air.
+pub fn random_station(seed: Int, bank_count: Size, cylinder_count: Size) -> Station {
+  var rng = random.new(seed)
+  var text = "filling {rng.between(15, 45)} C\nsea {rng.between(20, 32)} C\ncompressor 250 L/min\n"
+  for at in 0..bank_count {
+    liters = 5 + rng.between(5, 50) * cylinder_count / bank_count
+    text += "bank B{at} {liters} L {[150, 200, 230, 260, 280, 300, 300, 330][rng.below(8)]} bar\n"
+  }
+
+  for at in 0..cylinder_count {
+    liters = [7, 10, 11, 12, 12, 15][rng.below(6)]
+    rated = [200, 207, 232, 232, 232, 300][rng.below(6)]
+    mark = if rng.chance(0.1) { "overdue" } else { "" }
+    text += "cylinder C{at} {liters} L {rng.below(130)} bar rated {rated} bar {mark}\n"
+  }
+
+  Station(sheet.read(text))
+}
