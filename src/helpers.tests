@@ -10,9 +10,10 @@ pub fn station_of(lines: [Str]) -> Station { Station(sheet.read(settings + lines
 // A station such as a real boat might have, with mixed sizes and ratings, and often too little air.
 pub fn random_station(seed: Int, bank_count: Size, cylinder_count: Size) -> Station {
   var rng = random.new(seed)
+  plenty = rng.between(3, 15)  // About how many liters of bank there are for each cylinder.
   var text = "filling {rng.between(15, 45)} C\nsea {rng.between(20, 32)} C\ncompressor 250 L/min\n"
   for at in 0..bank_count {
-    liters = 5 + rng.between(5, 50) * cylinder_count / bank_count
+    liters = 5 + rng.between(2, 2 * plenty) * cylinder_count / bank_count
     text += "bank B{at} {liters} L {[150, 200, 230, 260, 280, 300, 300, 330][rng.below(8)]} bar\n"
   }
 

@@ -115,5 +115,5 @@ test "following the page keeps the rules and gives the pressures that it shows" 
   cylinders: CylinderCount,
 ) {
   station = random_station(seed, banks, cylinders)
-  follow(station.boat, report(station, best_plan(station)))
+  follow(station.boat, report(station, best_plan(station, work: 5_000)))
 }

@@ -1,6 +1,13 @@
-// Chooses the order of the connections.
-import ./plan { Connection, Plan, carry_out }
+// Chooses the order of the connections. The best plan fills the most cylinders, then leaves the
+// least for the compressor, and then has the fewest steps.
+import random { Rng }
+import ./plan { Connection, Plan, carry_out, is_safe }
 import ./station { Station }
+import ./summary { summarize }
+
+// Each stage of the search may try this many connections. It's a count and not a time, and the seed
+// is fixed, so that a sheet always gives the same plan.
+const work_per_stage = 20_000_000
 
 // Each cylinder in turn is offered each bank in turn.
 data Order { cylinders: List<Size>, banks: List<Size> }
@@ -32,4 +39,86 @@ fn cascade(station: Station) -> Order {
 
 fn positions(count: Size) -> List<Size> { List.filled_by(count, at => Size(at)) }
 
-pub fn best_plan(station: Station) -> Plan { carry_out(station, cascade(station).connections()) }
+// Swaps two cylinders or two banks, or moves one to another place.
+fn Order.vary(edit self, edit rng: Rng) {
+  edit list = if rng.below(@cylinders.size + @banks.size) < @banks.size {
+    @banks
+  } else {
+    @cylinders
+  }
+
+  (from, to) = (rng.below(list.size), rng.below(list.size))
+  if rng.chance(0.5) { list.swap(from, to) } else { list.insert(to, list.remove(from)) }
+}
+
+// A count of full cylinders changes too seldom to steer by. So the first stage works on whichever
+// short cylinder is nearest to full, and only the second minds the total that's missing.
+type Stage = fill_one_more | spare_the_compressor
+
+// Lower is better. The first part is the number of short cylinders.
+type Cost = (Int, Int, Int)
+
+fn cost(station: Station, order: Order, stage: Stage) -> Cost {
+  plan = carry_out(station, order.connections())
+  var short = 0, missing = 0, nearest = Int.max_value()
+  for row in summarize(station, plan) {
+    if row.status is :full { continue }
+    short += 1
+    missing += row.missing
+    if can_be_filled(station, row.cylinder) { nearest = min(nearest, row.missing) }
+  }
+
+  match stage {
+    :fill_one_more => (short, nearest, missing)
+    :spare_the_compressor => (short, missing, plan.steps.size)
+  }
+}
+
+fn can_be_filled(station: Station, cylinder: Size) -> Bool {
+  station.boat.banks.any(bank => bank.pressure > station.stops[cylinder])
+}
+
+// Late acceptance hill climbing: a varied order is kept if it's no worse than the current one, or
+// than the one of some rounds ago. That lets the search leave a local optimum.
+fn improve(station: Station, take start: Order, stage: Stage, work: Int) -> Order {
+  if start.cylinders.is_empty() or start.banks.is_empty() { return start }
+  work_per_round = (station.boat.cylinders.size + 1) * (start.banks.size + 1)
+  rounds = min(work / work_per_round, 200 * (start.cylinders.size + start.banks.size).pow(2))
+
+  var rng = random.new(0)
+  var current = start, current_cost = cost(station, current, stage)
+  var best = copy current, best_cost = current_cost
+  var history = List.filled(1 + rounds / 200, current_cost)
+  for round in 0..rounds {
+    var varied = copy current
+    varied.vary(edit rng)
+    if rng.chance(0.3) { varied.vary(edit rng) }
+    varied_cost = cost(station, varied, stage)
+    edit earlier_cost = history[round % history.size]
+    if varied_cost <= max(current_cost, earlier_cost) {
+      current = varied
+      current_cost = varied_cost
+    }
+
+    earlier_cost = current_cost
+    if current_cost < best_cost {
+      best = current
+      best_cost = current_cost
+    }
+  }
+
+  best
+}
+
+pub fn best_plan(station: Station, work: Int = work_per_stage) -> Plan {
+  claim is_safe(station, result.steps)
+
+  plain = cascade(station)
+  fullest = improve(station, plain, :fill_one_more, work)
+
+  // If the first stage filled no more, it may only have left more for the compressor.
+  is_gain =
+    cost(station, fullest, :spare_the_compressor) < cost(station, plain, :spare_the_compressor)
+  order = improve(station, if is_gain { fullest } else { plain }, :spare_the_compressor, work)
+  carry_out(station, order.connections())
+}

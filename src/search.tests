@@ -1,0 +1,64 @@
+import ./helpers { random_station, station_of }
+import ./summary { compressor_minutes }
+
+// The number of short cylinders, and the compressor's minutes.
+fn outcome(station: Station, plan: Plan) -> (Int, Int) {
+  rows = summarize(station, plan)
+  (rows.count(row => row.status is :short), compressor_minutes(rows, station.boat.compressor))
+}
+
+// The best outcome of any sequence of connections that begins with `made`, found by trying them
+// all.
+fn best_possible(station: Station, made: [Connection]) -> (Int, Int) {
+  plan = carry_out(station, made)
+  var best = outcome(station, plan)
+  if plan.steps.size < made.size { return best }
+  for bank in 0..station.boat.banks.size {
+    for cylinder in 0..station.boat.cylinders.size {
+      // Connections that share no vessel can be made in either order, so only one is tried.
+      if made.last() is some(last) and bank < last.bank and cylinder != last.cylinder { continue }
+      best = min(best, best_possible(station, made + [Connection { bank, cylinder }]))
+    }
+  }
+
+  best
+}
+
+test "on 60 small boats, it fills as many as any sequence of connections could" {
+  set_time_limit(120s)
+  (banks, cylinders) = each((1, 5), (2, 3), (3, 2))
+  station = random_station(each(0..20), banks, cylinders)
+  expect outcome(station, best_plan(station)).0 == best_possible(station, []).0
+}
+
+test "the high bank is saved for the cylinder that needs it" {
+  station = station_of([
+    "bank A 32 L 300 bar",
+    "cylinder low 10 L 100 bar rated 200 bar",
+    "cylinder high 12 L 100 bar rated 232 bar",
+  ])
+
+  expect outcome(station, carry_out(station, cascade(station).connections())).0 == 1
+  plan = best_plan(station)
+  expect outcome(station, plan) == (0, 0)
+  expect plan.steps.map(step => step.connection.cylinder) == [1, 0]
+}
+
+test "no air is spent on a cylinder that can't be filled, if it would fill another" {
+  station = station_of([
+    "bank A 20 L 290 bar",
+    "cylinder hopeless 12 L 150 bar rated 300 bar",
+    "cylinder possible 12 L 30 bar rated 160 bar",
+  ])
+
+  expect summarize(station, best_plan(station)).map(row => row.status) == [:short, :full]
+}
+
+test "it's never worse than the plain cascade, however little it may search" (
+  seed: Int,
+  work: u16,
+) {
+  station = random_station(seed, 3, 10)
+  plain = carry_out(station, cascade(station).connections())
+  expect outcome(station, best_plan(station, work)) <= outcome(station, plain)
+}
