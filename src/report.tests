@@ -117,3 +117,11 @@ test "following the page keeps the rules and gives the pressures that it shows" 
   station = random_station(seed, banks, cylinders)
   follow(station.boat, report(station, best_plan(station, work: 5_000)))
 }
+
+test "the same holds for any sheet that can be entered" (boat: Boat) {
+  var named = boat
+  for at, edit bank in named.banks { bank.name = "B{at}" }
+  for at, edit cylinder in named.cylinders { cylinder.name = "C{at}" }
+  station = Station(named)
+  follow(station.boat, report(station, best_plan(station, work: 5_000)))
+}

@@ -3,7 +3,7 @@
 import random { Rng }
 import ./plan { Connection, Plan, carry_out, is_safe }
 import ./station { Station }
-import ./summary { summarize }
+import ./summary { compressor_minutes, summarize }
 
 // Each stage of the search may try this many connections. It's a count and not a time, and the seed
 // is fixed, so that a sheet always gives the same plan.
@@ -110,6 +110,26 @@ fn improve(station: Station, take start: Order, stage: Stage, work: Int) -> Orde
   best
 }
 
+// The number of short cylinders, and the compressor's minutes.
+fn outcome(station: Station, plan: Plan) -> (Int, Int) {
+  rows = summarize(station, plan)
+  (rows.count(row => row.status is :short), compressor_minutes(rows, station.boat.compressor))
+}
+
+// Drops each step that neither fills a cylinder nor saves the compressor a minute. It starts with
+// the last, where the banks have least to give.
+fn trim(station: Station, plan: Plan, work: Int) -> List<Connection> {
+  var kept = plan.steps.map(step => step.connection), best = outcome(station, plan)
+  tries = min(kept.size, work / (kept.size + plan.cylinders.size + plan.banks.size + 1))
+  for at in reverse plan.steps.size - tries..plan.steps.size {
+    dropped = kept.remove(at)
+    without = outcome(station, carry_out(station, kept))
+    if without <= best { best = without } else { kept.insert(at, dropped) }
+  }
+
+  kept
+}
+
 pub fn best_plan(station: Station, work: Int = work_per_stage) -> Plan {
   claim is_safe(station, result.steps)
 
@@ -120,5 +140,5 @@ pub fn best_plan(station: Station, work: Int = work_per_stage) -> Plan {
   is_gain =
     cost(station, fullest, :spare_the_compressor) < cost(station, plain, :spare_the_compressor)
   order = improve(station, if is_gain { fullest } else { plain }, :spare_the_compressor, work)
-  carry_out(station, order.connections())
+  carry_out(station, trim(station, carry_out(station, order.connections()), work))
 }

@@ -1,17 +1,17 @@
 import ./helpers { random_station, station_of }
-import ./summary { compressor_minutes }
 
-// The number of short cylinders, and the compressor's minutes.
-fn outcome(station: Station, plan: Plan) -> (Int, Int) {
-  rows = summarize(station, plan)
-  (rows.count(row => row.status is :short), compressor_minutes(rows, station.boat.compressor))
+// The number of short cylinders, and the compressor's minutes. It's kept apart from the search's
+// own `outcome`, so that a slip there can't change the judge too.
+fn score(station: Station, plan: Plan) -> (Int, Int) {
+  short = summarize(station, plan).filter(row => row.status is :short)
+  (short.size, compressor_minutes(short, station.boat.compressor))
 }
 
-// The best outcome of any sequence of connections that begins with `made`, found by trying them
+// The best score of any sequence of connections that begins with `made`, found by trying them
 // all.
 fn best_possible(station: Station, made: [Connection]) -> (Int, Int) {
   plan = carry_out(station, made)
-  var best = outcome(station, plan)
+  var best = score(station, plan)
   if plan.steps.size < made.size { return best }
   for bank in 0..station.boat.banks.size {
     for cylinder in 0..station.boat.cylinders.size {
@@ -28,7 +28,7 @@ test "on 60 small boats, it fills as many as any sequence of connections could" 
   set_time_limit(120s)
   (banks, cylinders) = each((1, 5), (2, 3), (3, 2))
   station = random_station(each(0..20), banks, cylinders)
-  expect outcome(station, best_plan(station)).0 == best_possible(station, []).0
+  expect score(station, best_plan(station)).0 == best_possible(station, []).0
 }
 
 test "the high bank is saved for the cylinder that needs it" {
@@ -38,9 +38,9 @@ test "the high bank is saved for the cylinder that needs it" {
     "cylinder high 12 L 100 bar rated 232 bar",
   ])
 
-  expect outcome(station, carry_out(station, cascade(station).connections())).0 == 1
+  expect score(station, carry_out(station, cascade(station).connections())).0 == 1
   plan = best_plan(station)
-  expect outcome(station, plan) == (0, 0)
+  expect score(station, plan) == (0, 0)
   expect plan.steps.map(step => step.connection.cylinder) == [1, 0]
 }
 
@@ -60,5 +60,22 @@ test "it's never worse than the plain cascade, however little it may search" (
 ) {
   station = random_station(seed, 3, 10)
   plain = carry_out(station, cascade(station).connections())
-  expect outcome(station, best_plan(station, work)) <= outcome(station, plain)
+  expect score(station, best_plan(station, work)) <= score(station, plain)
+}
+
+test "a step that gains nothing is dropped" {
+  station = station_of([
+    "bank dregs 50 L 50.5 bar",
+    "bank main 200 L 300 bar",
+    "cylinder 1 12 L 50 bar rated 232 bar",
+  ])
+
+  plan = carry_out(station, cascade(station).connections())
+  expect plan.steps.size == 2
+  expect trim(station, plan, work_per_stage) == [Connection { bank: 1, cylinder: 0 }]
+}
+
+test "a step that only saves compressor time is kept" {
+  station = station_of(["bank A 50 L 150 bar", "cylinder 1 12 L 50 bar rated 232 bar"])
+  expect best_plan(station).steps.size == 1
 }
