@@ -62,7 +62,7 @@ pub fn Air.density(self, pressure: F64, guess: F64) -> F64 {
   var density = guess
   for _ in 0..50 {
     reached = @pressure(density)
-    if (reached - pressure).abs() < 1e-6 { return density }
+    if (reached - pressure).abs() < 1e-9 { return density }
     density -= (reached - pressure) * nudge / (@pressure(density + nudge) - reached)
   }
 

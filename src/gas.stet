@@ -12,7 +12,7 @@ pub type Celsius = Decimal(1)
 // that can be entered, warmed from the lowest temperature to the highest.
 pub type Pressure = Bar where -1 <= it <= 1000
 pub type Temperature = Celsius where -20 <= it <= 80
-pub type Density = Int where 0 <= it <= 30_000_000  // µmol/L
+pub type Density = Int where 0 <= it <= 30_000_000_000  // nmol/L
 
 const vacuum_tenths = -10
 const reading_count = 10_011
@@ -28,7 +28,7 @@ pub fn Isotherm.new(temperature: Temperature) -> Isotherm {
   var densities = List<Density>(), moles_per_liter = 0.0
   for tenths in 0..reading_count {
     moles_per_liter = air.density(F64(tenths) / 10.0, guess: moles_per_liter)
-    densities.push((moles_per_liter * 1e6).to_int() else panic("a density is finite"))
+    densities.push((moles_per_liter * 1e9).to_int() else panic("a density is finite"))
   }
 
   Isotherm { densities }

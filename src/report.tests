@@ -2,7 +2,7 @@
 // floats, and checks the spec's rules on what it reads. It shares only that equation with the code.
 import ./air { Air }
 import ./boat { Boat }
-import ./helpers { random_station }
+import ./helpers { random_station, station_of }
 import ./search { best_plan }
 
 type Tank { liters: F64, moles: F64 }
@@ -15,7 +15,7 @@ fn number(word: Str) -> F64 {
   word.trim_chars(ascii_set("()")).to_float() else panic("not a number")
 }
 
-// A printed pressure is rounded down to 0.1 bar. The rest of the margin is for whole micromoles.
+// A printed pressure is rounded down to 0.1 bar. The rest of the margin is for whole nanomoles.
 fn expect_reading(air: Air, tank: Tank, word: Str) {
   expect density_at(air, number(word) - 0.005)
     <= tank.density()
@@ -124,4 +124,11 @@ test "the same holds for any sheet that can be entered" (boat: Boat) {
   for at, edit cylinder in named.cylinders { cylinder.name = "C{at}" }
   station = Station(named)
   follow(station.boat, report(station, best_plan(station, work: 5_000)))
+}
+
+test "rounding doesn't build up over many steps" {
+  banks: List<Text> = ["bank big 3956.6 L 0.2 bar", "bank small 0.1 L 250 bar"]
+  cylinders = List.filled_by(41, at => "cylinder C{at} 0.1 L 0 bar rated 1 bar")
+  station = station_of([(banks + cylinders).join("\n")])
+  follow(station.boat, report(station, best_plan(station, work: 0)))
 }

@@ -3,7 +3,7 @@
 import random { Rng }
 import ./plan { Connection, Plan, carry_out, is_safe }
 import ./station { Station }
-import ./summary { compressor_minutes, summarize }
+import ./summary { Row, compressor_minutes, summarize, total_missing }
 
 // Each stage of the search may try this many connections. It's a count and not a time, and the seed
 // is fixed, so that a sheet always gives the same plan.
@@ -56,26 +56,29 @@ fn Order.vary(edit self, edit rng: Rng) {
 type Stage = fill_one_more | spare_the_compressor
 
 // Lower is better. The first part is the number of short cylinders.
-type Cost = (Int, Int, Int)
+type Cost = (Int, i128, i128)
 
 fn cost(station: Station, order: Order, stage: Stage) -> Cost {
   plan = carry_out(station, order.connections())
-  var short = 0, missing = 0, nearest = Int.max_value()
-  for row in summarize(station, plan) {
-    if row.status is :full { continue }
-    short += 1
-    missing += row.missing
-    if can_be_filled(station, row.cylinder) { nearest = min(nearest, row.missing) }
-  }
+  rows = summarize(station, plan)
+  short = rows.count(row => row.status is :short)
 
   match stage {
-    :fill_one_more => (short, nearest, missing)
-    :spare_the_compressor => (short, missing, plan.steps.size)
+    :fill_one_more => (short, least_missing(station, rows), total_missing(rows))
+    :spare_the_compressor => (short, total_missing(rows), plan.steps.size)
   }
 }
 
-fn can_be_filled(station: Station, cylinder: Size) -> Bool {
-  station.boat.banks.any(bank => bank.pressure > station.stops[cylinder])
+// The least that's missing from a short cylinder, among those that some bank starts high enough
+// for.
+fn least_missing(station: Station, rows: [Row]) -> Int {
+  var least = Int.max_value()
+  for row in rows {
+    can_be_filled = station.boat.banks.any(bank => bank.pressure > station.stops[row.cylinder])
+    if row.status is :short and can_be_filled { least = min(least, row.missing) }
+  }
+
+  least
 }
 
 // Late acceptance hill climbing: a varied order is kept if it's no worse than the current one, or

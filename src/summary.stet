@@ -7,7 +7,7 @@ import ./station { Station }
 
 // A compressor is rated in liters of free air, at 20 °C and one standard atmosphere.
 const free_air: Density =
-  (Air(20.0).density(1.01325, guess: 0.0) * 1e6).to_int() else panic("a density is finite")
+  (Air(20.0).density(1.01325, guess: 0.0) * 1e9).to_int() else panic("a density is finite")
 
 pub type Status = full | short
 
@@ -57,10 +57,13 @@ pub fn summarize(station: Station, plan: Plan) -> List<Row> {
   rows
 }
 
+pub fn total_missing(rows: [Row]) -> i128 { rows.sum(row => i128(row.missing)) }
+
 // The fewest whole minutes in which the compressor delivers all that's missing.
 pub fn compressor_minutes(rows: [Row], rate: LitersPerMinute) -> Int {
   claim result * rate.units * free_air >= rows.sum(row => row.missing)
   claim (result - 1) * rate.units * free_air < rows.sum(row => row.missing)
 
-  rows.sum(row => row.missing).ceil_div(rate.units * free_air)
+  per_minute = rate.units * free_air
+  Int((total_missing(rows) + per_minute - 1).floor_div(per_minute))
 }

@@ -28,3 +28,9 @@ test "the compressor's time allows for real gas" {
 }
 
 test "the compressor isn't needed if nothing is short" { expect compressor_minutes([], 250) == 0 }
+
+test "the air that's missing can be more than an Int holds" {
+  lines = List.filled_by(1000, at => "cylinder {at} 100000 L 0 bar rated 500 bar")
+  station = station_of([lines.join("\n")])
+  expect compressor_minutes(summarize(station, carry_out(station, [])), 1) > 30_000_000_000
+}

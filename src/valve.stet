@@ -6,7 +6,7 @@ pub type Volume = Liters where 0.1 <= it <= 100_000
 // A bank or a cylinder, with the air that's in it now.
 pub data Vessel { volume: Volume, density: Density }
 
-// The air in a vessel, in tenths of a micromole.
+// The air in a vessel, in tenths of a nanomole.
 pub fn Vessel.amount(self) -> Int { @volume.units * @density }
 
 // Lets air flow until the pressures are equal, or until the cylinder reaches `limit` and the valve
@@ -21,19 +21,28 @@ pub fn equalize(edit bank: Vessel, edit cylinder: Vessel, limit: Density) {
     cylinder.density <= limit and cylinder.density <= bank.density
   }
 
-  // No air is made, and rounding loses less than one unit of the bank's density.
+  // No air is made, and rounding loses less than one unit of density.
   claim 0
     <= old (bank.amount() + cylinder.amount()) - bank.amount() - cylinder.amount()
-    < bank.volume.units
+    < bank.volume.units + cylinder.volume.units
 
-  // The flow doesn't stop early: the cylinder couldn't take one more unit.
+  // A flow goes on until the cylinder is at its limit or level with the bank.
+  claim if cylinder.density > old cylinder.density {
+    cylinder.density == limit or cylinder.density == bank.density
+  }
+
+  // There's a flow whenever the cylinder could take one more unit.
   claim cylinder.density >= limit
     or (cylinder.density + 1) * (bank.volume.units + cylinder.volume.units)
       > old (bank.amount() + cylinder.amount())
 
-  shared_density = (bank.amount() + cylinder.amount()) / (bank.volume + cylinder.volume).units
-  rise = min(shared_density, limit) - cylinder.density
-  if rise <= 0 { return }
-  cylinder.density += rise
-  bank.density -= (rise * cylinder.volume.units).ceil_div(bank.volume.units)
+  level = (bank.amount() + cylinder.amount()) / (bank.volume + cylinder.volume).units
+  if min(level, limit) <= cylinder.density { return }
+  if level <= limit {
+    bank.density = level
+    cylinder.density = level
+  } else {
+    bank.density -= ((limit - cylinder.density) * cylinder.volume.units).ceil_div(bank.volume.units)
+    cylinder.density = limit
+  }
 }

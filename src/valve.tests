@@ -30,3 +30,10 @@ test "nothing flows back into a lower bank, or out of a cylinder that's past its
   expect readings_after(50, 150, 150) == (150, 150)
   expect readings_after(50, 300, 240) == (300, 240)
 }
+
+test "a tiny bank ends level with a huge cylinder, despite rounding" {
+  var bank = Vessel { volume: 0.1, density: deck.density(300) }
+  var cylinder = Vessel { volume: 100_000, density: deck.density(0) }
+  equalize(edit bank, edit cylinder, deck.density(232))
+  expect bank.density == cylinder.density
+}
