@@ -4,6 +4,10 @@ import ./gas { Density }
 import ./station { Station, is_within }
 import ./valve { Vessel, equalize }
 
+// A bank has to be this much denser than a cylinder to be worth opening. It's just enough for their
+// readings to differ, at any pressure and temperature.
+const smallest_gap: Density = 6_000_000
+
 // A bank and a cylinder, by their positions on the sheet.
 pub data Connection { bank: Size, cylinder: Size }
 
@@ -58,8 +62,8 @@ pub spec fn is_safe(station: Station, steps: [Step]) -> Bool {
   }
 }
 
-// Makes the connections in order, and leaves out those that would move no air or that lead to an
-// overdue cylinder.
+// Makes the connections in order, and leaves out those whose cylinder is overdue, is full, or isn't
+// clearly lower than the bank.
 pub fn carry_out(station: Station, connections: [Connection]) -> Plan {
   claim is_safe(station, result.steps)
   claim result.cylinders.size == station.boat.cylinders.size
@@ -86,6 +90,7 @@ pub fn carry_out(station: Station, connections: [Connection]) -> Plan {
     if station.boat.cylinders[connection.cylinder].is_overdue { continue }
     edit bank = banks[connection.bank]
     edit cylinder = cylinders[connection.cylinder]
+    if bank.density - cylinder.density < smallest_gap { continue }
     (bank_before, cylinder_before) = (bank.density, cylinder.density)
     equalize(edit bank, edit cylinder, station.full_density(connection.cylinder))
     if cylinder.density == cylinder_before { continue }

@@ -1,3 +1,4 @@
+import ./gas { Bar, Isotherm }
 import ./helpers { station_of }
 
 fn two_banks() -> Station {
@@ -32,4 +33,23 @@ test "an overdue cylinder isn't connected" {
 test "a connection that would run backward or move nothing is left out" {
   expect steps_taken([(1, 2), (0, 2), (1, 2)]) == [(1, 2)]
   expect steps_taken([(1, 0), (1, 0)]) == [(1, 0)]
+}
+
+test "a bank that reads the same as the cylinder isn't opened" {
+  station = station_of([
+    "bank A 50000 L 101.4 bar",
+    "bank B 50000 L 101.4 bar",
+    "cylinder 1 0.1 L 0 bar rated 200 bar",
+  ])
+
+  both = [Connection { bank: 0, cylinder: 0 }, Connection { bank: 1, cylinder: 0 }]
+  expect carry_out(station, both).steps.size == 1
+}
+
+test "the smallest gap shows on a gauge" {
+  isotherm = Isotherm(each(-20, 30, 80))
+  for tenths in 0..5000 {
+    expect isotherm.density(Bar.units(tenths + 1)) - isotherm.density(Bar.units(tenths))
+      <= smallest_gap
+  }
 }
