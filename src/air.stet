@@ -58,6 +58,8 @@ fn Air.pressure(self, density: F64) -> F64 {
 
 // Solves the equation for the density by Newton's method, starting from `guess`.
 pub fn Air.density(self, pressure: F64, guess: F64) -> F64 {
+  require 0.0 <= pressure <= 1001.0
+
   nudge = 1e-6
   var density = guess
   for _ in 0..50 {
