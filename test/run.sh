@@ -1,0 +1,42 @@
+#!/bin/sh
+# Runs the built program, $PROGRAM, on a boat's worth of cylinders and on far more.
+set -eu
+
+# Prints a sheet with $1 banks and $2 cylinders. Every tenth cylinder is overdue.
+sheet() {
+  awk -v banks="$1" -v cylinders="$2" 'BEGIN {
+    print "filling 35 C\nsea 26 C\ncompressor 250 L/min"
+    for (i = 1; i <= banks; i++)
+      printf "bank B%d %d L %d bar\n", i, 8 * cylinders / banks, 200 + i % 3 * 50
+    for (i = 1; i <= cylinders; i++)
+      printf "cylinder C%d %d L %d bar rated %d bar %s\n", i, 10 + i % 6, i * 37 % 90,
+        i % 2 ? 207 : 232, i % 10 ? "" : "overdue"
+  }'
+}
+
+check() {
+  sheet "$1" "$2" > sheet.txt
+  "$PROGRAM" sheet.txt > plan.txt
+  "$PROGRAM" < sheet.txt | cmp - plan.txt
+
+  # The summary has each cylinder that isn't overdue, once.
+  awk '$1 == "cylinder" && $NF != "overdue" { print $2 }' sheet.txt > expected
+  awk '$2 == "full" || $2 == "short" { print $1 }' plan.txt | cmp - expected
+
+  # No overdue cylinder is connected, and no step passes its cylinder's rating.
+  awk '
+    NR == FNR { if ($1 == "cylinder") rated[$2 ","] = $NF == "overdue" ? 0 : $8; next }
+    $1 == "Connect" { limit = rated[$3] }
+    $4 == "Open" { steps++; if ($11 + 0 > limit + 0) { print "unsafe: " $0; exit 1 } }
+    END { if (!steps) exit 1 }
+  ' sheet.txt plan.txt
+}
+
+check 4 30
+check 50 10000
+
+code=0
+echo 'bank A 50 L 3000 psi' | "$PROGRAM" > out 2> err || code=$?
+[ "$code" = 1 ]
+[ ! -s out ]
+grep -q 'line 1: expected' err
