@@ -22,3 +22,20 @@
 5. The plan never counts on gas that isn't there: each step starts from what the steps before it
    left, and a cylinder gains no more than its bank loses.
 6. The compressor time is enough to top up every short cylinder.
+
+## Other rules that a user would notice
+
+- The gas is dry air, the atmosphere is 1 bar, and the hoses hold nothing.
+- Gas goes only from a bank to a cylinder, with one valve open at a time.
+- The best plan fills the most cylinders, then leaves the least for the compressor, and then has the
+  fewest steps. So leftover air goes into short cylinders, unless a step wouldn't save a minute.
+- A bank isn't opened if it's within a few tenths of a bar of the cylinder.
+- The same sheet always gives the same plan. The search does a fixed amount of work, so with
+  hundreds of cylinders it's less thorough, and may leave in steps that gain little.
+- Pressures are rounded down to 0.1 bar, and the compressor time up to a minute. An empty cylinder
+  that cools can read just under 0. Free air is measured at 20 °C and 1.01325 bar.
+- A cylinder that arrives above its safe pressure is left alone, listed as full, and warned about.
+- A sheet with any word that isn't understood gets no plan, and nor does one that names a bank or a
+  cylinder twice, whatever the case of its letters.
+- A sheet may have pressures from 0 to 500 bar, ratings from 1 to 500 bar, temperatures from -20 to
+  80 °C, sizes from 0.1 to 100,000 L, and a compressor of 1 to 100,000 L/min.
