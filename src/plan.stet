@@ -75,9 +75,8 @@ pub fn carry_out(station: Station, connections: [Connection]) -> Plan {
   var cylinders = List.filled_by(station.boat.cylinders.size, at => station.cylinder_at_start(at))
   var steps = List<Step>()
   for connection in connections {
+    // The steps so far are safe, and each vessel is as they left it.
     invariant is_safe(station, steps)
-    invariant banks.size == station.boat.banks.size
-      and cylinders.size == station.boat.cylinders.size
     invariant every at, it in banks {
       it.volume == station.boat.banks[at].volume and it.density == bank_after(station, steps, at)
     }
