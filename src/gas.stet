@@ -38,11 +38,16 @@ pub fn Isotherm.density(self, pressure: Pressure) -> Density {
   @densities[pressure.units - vacuum_tenths]
 }
 
+// `shown` is the pressure at this density, rounded down.
+pub spec fn Isotherm.reads_as(self, density: Density, shown: Pressure) -> Bool {
+  every pressure: Pressure { (pressure <= shown) == (@density(pressure) <= density) }
+}
+
 // What a gauge reads at this density, rounded down.
 pub fn Isotherm.reading(self, density: Density) -> Pressure {
   require density <= @density(1000)
   claim @density(result) <= density
-  claim every pressure: Pressure { (pressure <= result) == (@density(pressure) <= density) }
+  claim @reads_as(density, result)
 
   Bar.units(@densities.partition_point(it => it <= density) - 1 + vacuum_tenths)
 }

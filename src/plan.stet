@@ -37,7 +37,7 @@ spec fn keeps_the_rules(station: Station, step: Step) -> Bool {
     and (ends_level or ends_at_stop)
 }
 
-spec fn bank_after(station: Station, steps: [Step], bank: Size) -> Density {
+pub spec fn bank_after(station: Station, steps: [Step], bank: Size) -> Density {
   last =
     steps.last() else return station.filling.density(station.boat.banks.get(bank)?.pressure else 0)
   if last.connection.bank == bank {
@@ -47,7 +47,7 @@ spec fn bank_after(station: Station, steps: [Step], bank: Size) -> Density {
   }
 }
 
-spec fn cylinder_after(station: Station, steps: [Step], cylinder: Size) -> Density {
+pub spec fn cylinder_after(station: Station, steps: [Step], cylinder: Size) -> Density {
   last = steps.last()
     else return station.filling.density(station.boat.cylinders.get(cylinder)?.pressure else 0)
   if last.connection.cylinder == cylinder {
@@ -66,14 +66,21 @@ pub spec fn is_safe(station: Station, steps: [Step]) -> Bool {
   }
 }
 
+// The plan has each vessel of the sheet as its steps leave it.
+pub spec fn ends_as_stepped(station: Station, plan: Plan) -> Bool {
+  plan.banks.size == station.boat.banks.size
+    and plan.cylinders.size == station.boat.cylinders.size
+    and every at, bank in plan.banks { bank.density == bank_after(station, plan.steps, at) }
+    and every at, cylinder in plan.cylinders {
+      cylinder.density == cylinder_after(station, plan.steps, at)
+    }
+}
+
 // Makes the connections in order, and leaves out those whose cylinder is overdue, is full, or isn't
 // clearly lower than the bank.
 pub fn carry_out(station: Station, connections: [Connection]) -> Plan {
   claim is_safe(station, result.steps)
-  claim result.cylinders.size == station.boat.cylinders.size
-  claim every at, cylinder in result.cylinders {
-    cylinder.density == cylinder_after(station, result.steps, at)
-  }
+  claim ends_as_stepped(station, result)
 
   var banks = List.filled_by(station.boat.banks.size, at => station.bank_at_start(at))
   var cylinders = List.filled_by(station.boat.cylinders.size, at => station.cylinder_at_start(at))

@@ -1,18 +1,19 @@
 // The page that the crew works from.
 import unicode
-import ./plan { Plan, Step, is_safe }
+import ./gas { Pressure }
+import ./plan { Plan, Step, ends_as_stepped, is_safe }
 import ./station { Station }
-import ./summary { Row, compressor_minutes, summarize }
+import ./summary { Row, bank_readings, compressor_minutes, summarize }
 
 pub fn report(station: Station, plan: Plan) -> Text {
-  proved require is_safe(station, plan.steps)
+  proved require is_safe(station, plan.steps), ends_as_stepped(station, plan)
 
   rows = summarize(station, plan)
   sections = [
     warnings(station),
     checklist(station, plan.steps),
     cylinders_after(station, rows),
-    banks_after(station, plan),
+    banks_after(station, bank_readings(station, plan)),
     totals(station, rows),
   ]
 
@@ -105,11 +106,11 @@ fn cylinders_after(station: Station, rows: [Row]) -> Text {
   "SUMMARY, in bar\n" + unicode.format_table(cells, [:left, :left, :right, :right, :right, :right])
 }
 
-fn banks_after(station: Station, plan: Plan) -> Text {
-  if plan.banks.is_empty() { return "" }
+fn banks_after(station: Station, readings: [Pressure]) -> Text {
+  if readings.is_empty() { return "" }
   var cells: List<List<Text>> = [["Bank", "Before", "After"]]
   for at, bank in station.boat.banks {
-    cells.push([bank.name, "{bank.pressure}", "{station.filling.reading(plan.banks[at].density)}"])
+    cells.push([bank.name, "{bank.pressure}", "{readings[at]}"])
   }
 
   unicode.format_table(cells, [:left, :right, :right])

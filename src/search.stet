@@ -1,7 +1,7 @@
 // Chooses the order of the connections. The best plan fills the most cylinders, then leaves the
 // least for the compressor, and then has the fewest steps.
 import random { Rng }
-import ./plan { Connection, Plan, carry_out, is_safe }
+import ./plan { Connection, Plan, carry_out, ends_as_stepped, is_safe }
 import ./station { Station }
 import ./summary { Row, compressor_minutes, summarize, total_missing }
 
@@ -115,6 +115,8 @@ fn improve(station: Station, take start: Order, stage: Stage, work: Int) -> Orde
 
 // The number of short cylinders, and the compressor's minutes.
 fn outcome(station: Station, plan: Plan) -> (Int, Int) {
+  proved require ends_as_stepped(station, plan)
+
   rows = summarize(station, plan)
   (rows.count(row => row.status is :short), compressor_minutes(rows, station.boat.compressor))
 }
@@ -122,6 +124,8 @@ fn outcome(station: Station, plan: Plan) -> (Int, Int) {
 // Drops each step that neither fills a cylinder nor saves the compressor a minute. It starts with
 // the last, where the banks have least to give.
 fn trim(station: Station, plan: Plan, work: Int) -> List<Connection> {
+  proved require ends_as_stepped(station, plan)
+
   var kept = plan.steps.map(step => step.connection), best = outcome(station, plan)
   tries = min(kept.size, work / (kept.size + plan.cylinders.size + plan.banks.size + 1))
   for at in reverse plan.steps.size - tries..plan.steps.size {
@@ -135,6 +139,7 @@ fn trim(station: Station, plan: Plan, work: Int) -> List<Connection> {
 
 pub fn best_plan(station: Station, work: Int = work_per_stage) -> Plan {
   claim is_safe(station, result.steps)
+  claim ends_as_stepped(station, result)
 
   plain = cascade(station)
   fullest = improve(station, plain, :fill_one_more, work)

@@ -1,8 +1,8 @@
 // How each cylinder ends up, and what's left for the compressor.
 import ./air { Air }
 import ./boat { LitersPerMinute }
-import ./gas { Density }
-import ./plan { Plan }
+import ./gas { Density, Pressure }
+import ./plan { Plan, bank_after, cylinder_after, ends_as_stepped }
 import ./station { Station }
 
 // A compressor is rated in liters of free air, at 20 °C and one standard atmosphere.
@@ -20,6 +20,7 @@ pub data Row {
 
 pub fn summarize(station: Station, plan: Plan) -> List<Row> {
   require plan.cylinders.size == station.boat.cylinders.size
+  proved require ends_as_stepped(station, plan)
 
   claim every at, cylinder in station.boat.cylinders {
     result.count(row => row.cylinder == at) == if cylinder.is_overdue { 0 } else { 1 }
@@ -27,7 +28,7 @@ pub fn summarize(station: Station, plan: Plan) -> List<Row> {
 
   claim every row in result {
     row.cylinder < plan.cylinders.size
-      and row.density == plan.cylinders[row.cylinder].density
+      and row.density == cylinder_after(station, plan.steps, row.cylinder)
       and (row.status is :full) == (row.density >= station.full_density(row.cylinder))
       and (row.status is :full) == (row.missing == 0)
       and if row.status is :short {
@@ -55,6 +56,18 @@ pub fn summarize(station: Station, plan: Plan) -> List<Row> {
   }
 
   rows
+}
+
+// What each bank's gauge reads after the last step.
+pub fn bank_readings(station: Station, plan: Plan) -> List<Pressure> {
+  proved require ends_as_stepped(station, plan)
+
+  claim result.size == station.boat.banks.size
+  claim every at, reading in result {
+    station.filling.reads_as(bank_after(station, plan.steps, at), reading)
+  }
+
+  plan.banks.map(bank => station.filling.reading(bank.density))
 }
 
 pub fn total_missing(rows: [Row]) -> i128 { rows.sum(row => i128(row.missing)) }
