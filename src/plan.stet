@@ -21,20 +21,19 @@ pub type Plan {
   pub readonly cylinders: List<Vessel>,
 }
 
-spec fn keeps_the_rules(station: Station, step: Step) -> Bool {
+pub spec fn keeps_the_rules(station: Station, step: Step) -> Bool {
   bank = station.boat.banks.get(step.connection.bank) else return false
   cylinder = station.boat.cylinders.get(step.connection.cylinder) else return false
   gained = (step.cylinder.after - step.cylinder.before) * cylinder.volume.units
   lost = (step.bank.before - step.bank.after) * bank.volume.units
   rounding = bank.volume.units + cylinder.volume.units  // One unit of density in each.
-  ends_level = step.cylinder.after == step.bank.after
-  ends_at_stop = step.cylinder.after == station.full_density(step.connection.cylinder)
+  stop = station.full_density(step.connection.cylinder)
 
   not cylinder.is_overdue
     and is_within(station.filling, station.sea, step.cylinder.after, cylinder.rated)
     and step.cylinder.before < step.cylinder.after <= step.bank.after < step.bank.before
     and gained <= lost < gained + rounding
-    and (ends_level or ends_at_stop)
+    and step.cylinder.after == min(step.bank.after, stop)  // It ends level, or at the stop.
 }
 
 pub spec fn bank_after(station: Station, steps: [Step], bank: Size) -> Density {

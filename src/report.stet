@@ -1,7 +1,8 @@
 // The page that the crew works from.
 import unicode
 import ./gas { Pressure }
-import ./plan { Plan, Step, ends_as_stepped, is_safe }
+import ./instruction { Instruction, instructions_for }
+import ./plan { Plan, ends_as_stepped, is_safe }
 import ./station { Station }
 import ./summary { Row, bank_readings, compressor_minutes, summarize }
 
@@ -11,7 +12,7 @@ pub fn report(station: Station, plan: Plan) -> Text {
   rows = summarize(station, plan)
   sections = [
     warnings(station),
-    checklist(station, plan.steps),
+    checklist(station, instructions_for(station, plan.steps)),
     cylinders_after(station, rows),
     banks_after(station, bank_readings(station, plan)),
     totals(station, rows),
@@ -39,7 +40,7 @@ fn warnings(station: Station) -> Text {
   text
 }
 
-fn checklist(station: Station, steps: [Step]) -> Text {
+fn checklist(station: Station, steps: [Instruction]) -> Text {
   var text = "VALVE CHECKLIST, at {station.boat.filling} C\n"
   if steps.is_empty() { return text + "There's nothing to connect.\n" }
 
@@ -48,7 +49,7 @@ fn checklist(station: Station, steps: [Step]) -> Text {
     cylinder = steps[at].connection.cylinder
     if at == 0 or steps[at - 1].connection.cylinder != cylinder {
       name = station.boat.cylinders[cylinder].name
-      start = station.filling.reading(steps[at].cylinder.before)
+      start = steps[at].cylinder.before
       text += "Connect cylinder {name}, at {start} bar. Never go above {station.stops[cylinder]} bar.\n"
     }
 
@@ -58,22 +59,16 @@ fn checklist(station: Station, steps: [Step]) -> Text {
   text
 }
 
-fn step_cells(station: Station, number: Int, step: Step) -> List<Text> {
-  bank_before = station.filling.reading(step.bank.before)
-  bank_after = station.filling.reading(step.bank.after)
-  reached = station.filling.reading(step.cylinder.after)
-  is_stopped = reached == station.stops[step.connection.cylinder]
-
+fn step_cells(station: Station, number: Int, step: Instruction) -> List<Text> {
   [
     "[ ]",
     "{number}.",
     "Open bank {station.boat.banks[step.connection.bank].name}",
-    if is_stopped {
-      "STOP and close at {reached} bar"
-    } else {
-      "close when equal, at {reached} bar"
+    match step.closing {
+      :at_stop => "STOP and close at {step.cylinder.after} bar"
+      :when_equal => "close when equal, at {step.cylinder.after} bar"
     },
-    "(bank {bank_before} -> {bank_after})",
+    "(bank {step.bank.before} -> {step.bank.after})",
   ]
 }
 
