@@ -75,16 +75,44 @@ pub spec fn ends_as_stepped(station: Station, plan: Plan) -> Bool {
     }
 }
 
+// There's nothing to gain by making this connection.
+spec fn is_spent(
+  station: Station,
+  banks: [Vessel],
+  cylinders: [Vessel],
+  connection: Connection,
+) -> Bool {
+  listed = station.boat.cylinders.get(connection.cylinder) else return false
+  if listed.is_overdue { return true }
+  bank = banks.get(connection.bank) else return false
+  cylinder = cylinders.get(connection.cylinder) else return false
+
+  cylinder.density >= station.full_density(connection.cylinder)
+    or bank.density < cylinder.density + smallest_gap
+}
+
+spec fn air_at_start(station: Station) -> Int {
+  station.boat.banks.sum(it => it.volume.units * station.filling.density(it.pressure))
+    + station.boat.cylinders.sum(it => it.volume.units * station.filling.density(it.pressure))
+}
+
 // Makes the connections in order, and leaves out those whose cylinder is overdue, is full, or isn't
 // clearly lower than the bank.
 pub fn carry_out(station: Station, connections: [Connection]) -> Plan {
   claim is_safe(station, result.steps)
   claim ends_as_stepped(station, result)
 
+  // A plan with no steps would be safe too, so this says that no useful connection is passed over.
+  claim every it in connections { is_spent(station, result.banks, result.cylinders, it) }
+
+  // The boat never ends with more air than it began with.
+  claim result.banks.sum(it => it.amount()) + result.cylinders.sum(it => it.amount())
+    <= air_at_start(station)
+
   var banks = List.filled_by(station.boat.banks.size, at => station.bank_at_start(at))
   var cylinders = List.filled_by(station.boat.cylinders.size, at => station.cylinder_at_start(at))
   var steps = List<Step>()
-  for connection in connections {
+  for done, connection in connections {
     // The steps so far are safe, and each vessel is as they left it.
     invariant is_safe(station, steps)
     invariant every at, it in banks {
@@ -95,6 +123,10 @@ pub fn carry_out(station: Station, connections: [Connection]) -> Plan {
       it.volume == station.boat.cylinders[at].volume
         and it.density == cylinder_after(station, steps, at)
     }
+
+    invariant every at in 0..done { is_spent(station, banks, cylinders, connections[at]) }
+    invariant banks.sum(it => it.amount()) + cylinders.sum(it => it.amount())
+      <= air_at_start(station)
 
     if station.boat.cylinders[connection.cylinder].is_overdue { continue }
     edit bank = banks[connection.bank]
@@ -111,4 +143,20 @@ pub fn carry_out(station: Station, connections: [Connection]) -> Plan {
   }
 
   Plan { steps, banks, cylinders }
+}
+
+// Whatever safe steps are taken, a diver gets a cylinder back with no less air than it came with.
+// It's untouched if it's overdue, and otherwise untouched or within its rating.
+pub proof fn no_cylinder_is_harmed(station: Station, steps: [Step], at: Size) {
+  require is_safe(station, steps), at < station.boat.cylinders.size
+
+  spec cylinder = station.boat.cylinders[at]
+  spec before = station.filling.density(cylinder.pressure)
+  spec after = cylinder_after(station, steps, at)
+  claim after >= before
+  claim if after > before {
+    not cylinder.is_overdue and is_within(station.filling, station.sea, after, cylinder.rated)
+  }
+
+  if not steps.is_empty() { no_cylinder_is_harmed(station, steps[..steps.size - 1], at) }
 }
