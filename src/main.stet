@@ -26,6 +26,12 @@ fn read_station(file: cli.File?) -> Station {
 }
 
 fn main() -> u8 {
+  // Only `report` requires a safe plan, so nothing else may reach the page.
+  claim never uses Stdout except [io.write_stdout, cli.read, cli.report]  // cli prints the help.
+  claim before io.write_stdout(bytes) {
+    any report returned page { bytes == page.bytes }
+  }
+
   options = cli.read<Options>("cascade") catch e { return cli.report(e) }
   station = read_station(options.file) catch e {
     return match e {

@@ -9,6 +9,7 @@ pub type Station {
   pub readonly sea: Isotherm,
   pub readonly stops: List<Pressure>,  // For each cylinder, the reading at which it's full.
 }
+  claim @filling == Isotherm(@boat.filling) and @sea == Isotherm(@boat.sea)
   claim @stops.size == @boat.cylinders.size
   claim every at, cylinder in @boat.cylinders {
     every pressure: Pressure {
@@ -16,6 +17,8 @@ pub type Station {
         == is_within(@filling, @sea, @filling.density(pressure), cylinder.rated)
     }
   }
+  // The page's "Never go above" and "Top up to" are never over the rating.
+  claim every at, cylinder in @boat.cylinders { @stops[at] <= cylinder.rated }
 
 // Air at this density is at or below the rated pressure, both on deck and in the sea.
 pub spec fn is_within(filling: Isotherm, sea: Isotherm, density: Density, rated: Rating) -> Bool {

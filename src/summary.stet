@@ -3,7 +3,7 @@ import ./air { Air }
 import ./boat { LitersPerMinute }
 import ./gas { Density, Pressure }
 import ./plan { Plan, bank_after, cylinder_after, ends_as_stepped }
-import ./station { Station }
+import ./station { Station, is_within }
 
 // A compressor is rated in liters of free air, at 20 °C and one standard atmosphere.
 const free_air: Density =
@@ -35,6 +35,19 @@ pub fn summarize(station: Station, plan: Plan) -> List<Row> {
         row.density * station.boat.cylinders[row.cylinder].volume.units + row.missing
           == station.full_density(row.cylinder) * station.boat.cylinders[row.cylinder].volume.units
       }
+  }
+
+  // A cylinder is short just when it could safely be filled to a higher reading.
+  claim every row in result {
+    (row.status is :short) == any pressure: Pressure {
+      station.filling.density(pressure) > row.density
+        and is_within(
+          station.filling,
+          station.sea,
+          station.filling.density(pressure),
+          station.boat.cylinders[row.cylinder].rated,
+        )
+    }
   }
 
   var rows = List<Row>()
