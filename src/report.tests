@@ -1,11 +1,18 @@
 // A model of the crew: it follows the printed page, works out each step from the gas equation in
-// floats, and checks the spec's rules on what it reads. It shares only that equation with the code.
+// floats, and checks the spec's rules on what it reads. It shares only that equation with the code,
+// and it accounts for every word on the page.
 import ./air { Air }
-import ./boat { Boat }
+import ./boat { Boat, Cylinder }
+import ./gas { Bar, Liters }
 import ./helpers { random_station, station_of }
 import ./search { best_plan }
+import ./sheet
 
 type Tank { liters: F64, moles: F64 }
+
+fn Tank.new(air: Air, volume: Liters, pressure: Bar) -> Tank {
+  Tank { liters: F64(volume), moles: F64(volume) * density_at(air, F64(pressure)) }
+}
 
 fn Tank.density(self) -> F64 { @moles / @liters }
 
@@ -22,87 +29,195 @@ fn expect_reading(air: Air, tank: Tank, word: Str) {
     <= density_at(air, number(word) + 0.105)
 }
 
-fn follow(boat: Boat, page: Str) {
+// The lines that haven't been read yet, with one space between words.
+type Page { lines: Deque<Text> }
+
+fn Page.new(text: Str) -> Page {
+  var lines = Deque<Text>()
+  for line in text.lines() {
+    if not line.is_blank() { lines.push_back(line.words().list().join(" ")) }
+  }
+
+  Page { lines }
+}
+
+fn Page.is_at(self, start: Str) -> Bool { @lines.first() is some(line) and line.starts_with(start) }
+
+// Expects the next line to have this form, and returns the words that stand for its underscores.
+fn Page.read(edit self, form: Str) -> ignorable List<Text> {
+  line = @lines.pop_front() else panic("the page ends too soon")
+  words = line.words().list()
+  var blanks = List<Text>(), filled = form.words().list()
+  for at, word in words {
+    if filled.get(at) == "_" {
+      blanks.push(word)
+      filled[at] = word
+    }
+  }
+
+  expect line == filled.join(" ")
+  blanks
+}
+
+// The banks and cylinders are in the sheet's order.
+type Crew { boat: Boat, deck: Air, sea: Air, banks: List<Tank>, cylinders: List<Tank> }
+
+fn follow(boat: Boat, text: Str) {
   deck = Air(F64(boat.filling))
-  sea = Air(F64(boat.sea))
-  var tanks = Map<Text, Tank>(), safe_densities = Map<Text, F64>()
-  for it in boat.banks {
-    tanks[it.name] = Tank {
-      liters: F64(it.volume),
-      moles: F64(it.volume) * density_at(deck, F64(it.pressure)),
+  var page = Page(text)
+  var crew = Crew {
+    boat,
+    deck,
+    sea: Air(F64(boat.sea)),
+    banks: boat.banks.map(it => Tank(deck, it.volume, it.pressure)),
+    cylinders: boat.cylinders.map(it => Tank(deck, it.volume, it.pressure)),
+  }
+
+  crew.read_warnings(edit page)
+  crew.follow_checklist(edit page)
+  crew.read_summary(edit page)
+  crew.read_banks(edit page)
+  crew.read_totals(edit page)
+  expect page.lines.first() == none
+}
+
+// The highest reading on deck that's within the rating both there and in the sea.
+fn Crew.stop(self, cylinder: Cylinder) -> Bar {
+  most = min(density_at(@deck, F64(cylinder.rated)), density_at(@sea, F64(cylinder.rated)))
+  var safe = 0, too_high = cylinder.rated.units + 1
+  while safe + 1 < too_high {
+    tenths = (safe + too_high) / 2
+    if density_at(@deck, F64(Bar.units(tenths))) <= most {
+      safe = tenths
+    } else {
+      too_high = tenths
     }
   }
 
-  for it in boat.cylinders.filter(it => not it.is_overdue) {
-    tanks[it.name] = Tank {
-      liters: F64(it.volume),
-      moles: F64(it.volume) * density_at(deck, F64(it.pressure)),
+  Bar.units(safe)
+}
+
+// The moles that would bring a cylinder to its stop, or none if it's full.
+fn Crew.missing(self, at: Size) -> F64? {
+  tank = @cylinders[at]
+  gap = density_at(@deck, F64(@stop(@boat.cylinders[at]))) - tank.density()
+  if gap > 1e-9 { gap * tank.liters } else { none }
+}
+
+fn Crew.read_warnings(self, edit page: Page) {
+  for it in @boat.cylinders {
+    if it.is_overdue {
+      page.read("DO NOT FILL cylinder {it.name}: it's overdue for testing.")
     }
 
-    safe_densities[it.name] = min(density_at(deck, F64(it.rated)), density_at(sea, F64(it.rated)))
-  }
-
-  var connected = "", stop = 0.0, summarized = List<Text>(), missing_moles = 0.0, minutes = 0.0
-  for line in page.lines() {
-    words = line.words().list()
-    match words[..] {
-      ["Connect", "cylinder", name, "at", start, "bar.", "Never", "go", "above", limit, "bar."] => {
-        connected = name.trim_suffix(",")
-        stop = density_at(deck, number(limit))
-        expect stop <= (safe_densities.get(connected) else panic("it's overdue")) + 2e-6
-        expect_reading(deck, tanks[connected], start)
-      }
-      [
-        "[",
-        "]",
-        _,
-        "Open",
-        "bank",
-        name,
-        how,
-        _,
-        _,
-        _,
-        reached,
-        "bar",
-        "(bank",
-        before,
-        "->",
-        after,
-      ] => {
-        (bank, cylinder) = (copy tanks[name], copy tanks[connected])
-        expect_reading(deck, bank, before)
-        expect bank.density() > cylinder.density()
-        equal = (bank.moles + cylinder.moles) / (bank.liters + cylinder.liters)
-        if how != "STOP" { expect equal <= stop + 1e-4 }
-        moved = (if how == "STOP" { stop } else { equal }) * cylinder.liters - cylinder.moles
-        tanks[name].moles -= moved
-        tanks[connected].moles += moved
-        expect moved > 0.0 and tanks[name].density() >= tanks[connected].density() - 1e-4
-        expect_reading(deck, tanks[connected], reached)
-        expect_reading(deck, tanks[name], after)
-      }
-      [name, "full" | "short", _, warm, cooled, ..] if safe_densities.has(name) => {
-        summarized.push(name)
-        expect_reading(deck, tanks[name], warm)
-        expect_reading(sea, tanks[name], cooled)
-        has_room = density_at(deck, number(warm) + 0.1) <= safe_densities[name] + 1e-6
-        expect has_room == (words[1] == "short")
-        if has_room {
-          missing_moles += density_at(deck, number(words[5])) * tanks[name].liters
-            - tanks[name].moles
-        }
-      }
-      [_, "full" | "short", ..] => panic("an overdue cylinder is in the summary")
-      [name, _, after] if tanks.has(name) => expect_reading(deck, tanks[name], after)
-      [_, _, "remaining:", count, "min", ..] => minutes = number(count)
-      [_, _, "remaining:", hours, "h", count, ..] => minutes = number(hours) * 60.0 + number(count)
-      else => expect not line.contains("Open") and not line.contains("Connect")
+    if it.pressure > @stop(it) {
+      page.read("WARNING: cylinder {it.name} is already above its safe {@stop(it)} bar.")
     }
   }
 
-  expect summarized == safe_densities.keys()
-  needed = missing_moles * 24.046 / F64(boat.compressor)  // A mole of free air is 24.046 L.
+  if @boat.sea > @boat.filling {
+    page.read("The sea is warmer than the filling, so fills stop below the rated pressure.")
+  }
+}
+
+fn Crew.follow_checklist(edit self, edit page: Page) {
+  page.read("VALVE CHECKLIST, at {@boat.filling} C")
+  if not page.is_at("Connect") {
+    page.read("There's nothing to connect.")
+    return
+  }
+
+  var step = 0
+  while page.is_at("Connect") {
+    blanks = page.read("Connect cylinder _ at _ bar. Never go above _ bar.")
+    at = @boat.cylinders.find_where(it => "{it.name}," == blanks[0]) else panic("no such cylinder")
+    expect not @boat.cylinders[at].is_overdue
+    expect_reading(@deck, @cylinders[at], blanks[1])
+    expect blanks[2] == "{@stop(@boat.cylinders[at])}"
+    expect page.is_at("[ ]")
+    while page.is_at("[ ]") {
+      step += 1
+      @follow_step(edit page, step, at)
+    }
+  }
+}
+
+fn Crew.follow_step(edit self, edit page: Page, step: Int, connected: Size) {
+  blanks = page.read("[ ] {step}. Open bank _ _ _ _ at _ bar (bank _ -> _")
+  [name, _, _, _, reached, before, after] = blanks[..] else panic("the form has seven blanks")
+  opened = @boat.banks.find_where(it => it.name == name) else panic("no such bank")
+  stop = F64(@stop(@boat.cylinders[connected]))
+  edit bank = @banks[opened]
+  edit cylinder = @cylinders[connected]
+  expect_reading(@deck, bank, before)
+  expect bank.density() > cylinder.density()
+
+  density = match blanks[1..4].join(" ")[..] {
+    "STOP and close" => {
+      expect number(reached) == stop
+      density_at(@deck, stop)
+    }
+    "close when equal," => (bank.moles + cylinder.moles) / (bank.liters + cylinder.liters)
+    else => panic("the crew doesn't know when to close the valve")
+  }
+
+  expect density <= density_at(@deck, stop) + 1e-4
+  moved = density * cylinder.liters - cylinder.moles
+  bank.moles -= moved
+  cylinder.moles += moved
+  expect moved > 0.0 and bank.density() >= cylinder.density() - 1e-4
+  expect_reading(@deck, cylinder, reached)
+  expect_reading(@deck, bank, after)
+}
+
+fn Crew.read_summary(self, edit page: Page) {
+  page.read("SUMMARY, in bar")
+  page.read("Cylinder Status Rated At {@boat.filling} C In the sea at {@boat.sea} C Top up to")
+  for at, it in @boat.cylinders {
+    if it.is_overdue { continue }
+    is_full = @missing(at) is none
+    blanks = page.read(
+      if is_full {
+        "{it.name} full {it.rated} _ _"
+      } else {
+        "{it.name} short {it.rated} _ _ {@stop(it)}"
+      }
+    )
+
+    expect_reading(@deck, @cylinders[at], blanks[0])
+    expect_reading(@sea, @cylinders[at], blanks[1])
+    expect is_full == (number(blanks[0]) >= F64(@stop(it)))
+  }
+}
+
+fn Crew.read_banks(self, edit page: Page) {
+  if not @banks.is_empty() { page.read("Bank Before After") }
+  for at, it in @boat.banks {
+    expect_reading(@deck, @banks[at], page.read("{it.name} {it.pressure} _")[0])
+  }
+}
+
+fn Crew.read_totals(self, edit page: Page) {
+  var full = 0, missing = List<F64>()
+  for at, it in @boat.cylinders {
+    if it.is_overdue { continue }
+    if @missing(at) is some(moles) { missing.push(moles) } else { full += 1 }
+  }
+
+  page.read("{full} full, {missing.size} short.")
+  if missing.is_empty() {
+    page.read("Compressor time remaining: none.")
+    return
+  }
+
+  has_hours = page.lines[0].contains(" h ")
+  blanks =
+    page.read("Compressor time remaining: {if has_hours { "_ h" } else { "" }} _ min at _ L/min.")
+  numbers = blanks.map(word => number(word))
+  minutes = if has_hours { numbers[0] * 60.0 + numbers[1] } else { numbers[0] }
+  expect numbers.last() == F64(@boat.compressor)
+
+  needed = missing.sum() * 24.046 / F64(@boat.compressor)  // A mole of free air is 24.046 L.
   expect needed * 0.9999 - 0.001 <= minutes <= needed * 1.0001 + 1.001
 }
 
@@ -119,9 +234,9 @@ test "following the page keeps the rules and gives the pressures that it shows" 
 }
 
 test "the same holds for any sheet that can be entered" (boat: Boat) {
-  var named = boat
-  for at, edit bank in named.banks { bank.name = "B{at}" }
-  for at, edit cylinder in named.cylinders { cylinder.name = "C{at}" }
+  var named = boat  // A bank may have the same name as a cylinder.
+  for at, edit bank in named.banks { bank.name = "{at + 1}" }
+  for at, edit cylinder in named.cylinders { cylinder.name = "{at}" }
   station = Station(named)
   follow(station.boat, report(station, best_plan(station, work: 5_000)))
 }
@@ -130,5 +245,27 @@ test "rounding doesn't build up over many steps" {
   banks: List<Text> = ["bank big 3956.6 L 0.2 bar", "bank small 0.1 L 250 bar"]
   cylinders = List.filled_by(41, at => "cylinder C{at} 0.1 L 0 bar rated 1 bar")
   station = station_of([(banks + cylinders).join("\n")])
+  follow(station.boat, report(station, best_plan(station, work: 0)))
+}
+
+test "the same holds on a boat of a real size" {
+  station = random_station(each(0..5), 6, 30)
+  follow(station.boat, report(station, best_plan(station, work: 20_000)))
+}
+
+// The stop is 222.9 bar when filling at 18 °C, and the rating from 26 °C up.
+test "the warnings are right on each side of the stop, whether or not a cylinder is overdue" {
+  filling = each("18", "25.9", "26", "26.1")
+  pressure = each("222.8", "222.9", "223", "231.9", "232", "232.1")
+  station = Station(sheet.read("""
+    filling {filling} C
+    sea 26 C
+    compressor 2.5 L/min
+    bank A 50 L 300 bar
+    cylinder 1 12 L {pressure} bar rated 232 bar {each("", "overdue")}
+    cylinder 2 12 L 0 bar rated 300 bar overdue
+    cylinder 3 12 L 0 bar rated 300 bar
+    """))
+
   follow(station.boat, report(station, best_plan(station, work: 0)))
 }
