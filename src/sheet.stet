@@ -48,7 +48,8 @@ fn missing(keyword: Keyword) -> SheetError {
 
 fn Sheet.add_line(edit self, line: Str) {
   words = unicode.words(line)
-  if words.is_empty() or words[0].starts_with("#") { return }
+  if words.is_empty() { return }
+  if words[0].starts_with("#") { return check_comment(line) }
   keyword = Keyword.from_name(words[0].lower_ascii()) else fail SheetError {
     message: "expected filling, sea, compressor, bank or cylinder, but found \"{words[0]}\"",
   }
@@ -73,6 +74,14 @@ fn Sheet.add_line(edit self, line: Str) {
   }
 
   @list_once(keyword, if keyword is :bank | :cylinder { words[1] } else { "" })
+}
+
+// Only LF ends a line here, but an editor may break at these too. What follows one would look like
+// a line of its own, and be skipped with the comment.
+fn check_comment(line: Str) {
+  if unicode.trim(line).chars.any(c => c is '\u{b}'..='\r' | '\u{85}' | '\u{2028}' | '\u{2029}') {
+    fail SheetError { message: "a comment has an unusual line break in it" }
+  }
 }
 
 // A cylinder that's listed twice could be marked overdue on just one of its lines.

@@ -88,3 +88,10 @@ test "each setting is needed" {
     message: `a line such as "compressor 250 L/min" is missing`,
   }
 }
+
+test "a comment can't hide a line that an editor would show below it" {
+  line_break = each("\r", "\u{b}", "\u{c}", "\u{85}", "\u{2028}", "\u{2029}")
+  expect refusal("# aft deck{line_break}cylinder 1 12 L 50 bar rated 232 bar")
+    == "line 4: a comment has an unusual line break in it"
+  expect refusal("{line_break}#\taft deck \u{200f}مريم{line_break}") == "accepted"
+}
