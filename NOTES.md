@@ -36,7 +36,7 @@
   that cools can read just under 0. Free air is measured at 20 °C and 1.01325 bar.
 - A cylinder that arrives above its safe pressure is left alone, listed as full, and warned about.
 - A sheet with any word that isn't understood gets no plan, and nor does one that names a bank or a
-  cylinder twice, whatever the case of its letters.
+  cylinder twice, whatever the case of its letters or any invisible characters in it.
 - Lines end with LF or CR LF. A comment with any other line break inside it is refused, since it
   could hide a cylinder.
 - A sheet may have pressures from 0 to 500 bar, ratings from 1 to 500 bar, temperatures from -20 to

@@ -86,7 +86,8 @@ fn check_comment(line: Str) {
 
 // A cylinder that's listed twice could be marked overdue on just one of its lines.
 fn Sheet.list_once(edit self, keyword: Keyword, name: Str) {
-  key = (keyword, unicode.name_key(name))
+  visible = unicode.split_where(name, c => unicode.is_default_ignorable(c)).join("")
+  key = (keyword, unicode.name_key(visible))
   if @listed.has(key) {
     subject = "{keyword.name} {name}"
     fail SheetError { message: "{subject.trim()} is listed twice" }

@@ -62,6 +62,13 @@ test "nothing may be listed twice" {
   expect refusal("bank 1 50 L 9 bar\ncylinder 1 {size}") == "accepted"
 }
 
+test "an invisible character doesn't make an overdue cylinder a new one" {
+  size = "12 L 50 bar rated 232 bar"
+  twin = each("A1\u{200b}", "\u{feff}A1", "A\u{ad}1", "a1\u{fe0f}")
+  expect refusal("cylinder A1 {size} overdue\ncylinder {twin} {size}")
+    == "line 5: cylinder {twin} is listed twice"
+}
+
 test "a wrong word, unit or number is refused" {
   expect refusal("tank 1")
     == `line 4: expected filling, sea, compressor, bank or cylinder, but found "tank"`
