@@ -26,3 +26,6 @@ pub fn random_station(seed: Int, bank_count: Size, cylinder_count: Size) -> Stat
 
   Station(sheet.read(text))
 }
+
+// A boat of a real size, with 4 to 6 banks and 20 to 30 cylinders.
+pub fn real_station(seed: u16) -> Station { random_station(seed, 4 + seed % 3, 20 + seed % 11) }

@@ -122,19 +122,25 @@ fn outcome(station: Station, plan: Plan) -> (Int, Int) {
 }
 
 // Drops each step that neither fills a cylinder nor saves the compressor a minute. It starts with
-// the last, where the banks have least to give.
+// the last, where the banks have least to give. Dropping a step can make a later one useless, so it
+// goes over them again until none is dropped, or its work is used up.
 fn trim(station: Station, plan: Plan, work: Int) -> List<Connection> {
   proved require ends_as_stepped(station, plan)
 
   var kept = plan.steps.map(step => step.connection), best = outcome(station, plan)
-  tries = min(kept.size, work / (kept.size + plan.cylinders.size + plan.banks.size + 1))
-  for at in reverse plan.steps.size - tries..plan.steps.size {
-    dropped = kept.remove(at)
-    without = outcome(station, carry_out(station, kept))
-    if without <= best { best = without } else { kept.insert(at, dropped) }
-  }
+  var tries_left = work / (kept.size + plan.cylinders.size + plan.banks.size + 1)
+  loop {
+    size_before = kept.size
+    tries = min(size_before, tries_left)
+    tries_left -= tries
+    for at in reverse size_before - tries..size_before {
+      dropped = kept.remove(at)
+      without = outcome(station, carry_out(station, kept))
+      if without <= best { best = without } else { kept.insert(at, dropped) }
+    }
 
-  kept
+    if kept.size == size_before { return kept }
+  }
 }
 
 pub fn best_plan(station: Station, work: Int = work_per_stage) -> Plan {

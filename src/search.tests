@@ -1,4 +1,4 @@
-import ./helpers { random_station, station_of }
+import ./helpers { random_station, real_station, station_of }
 
 // The number of short cylinders, and the compressor's minutes. It's kept apart from the search's
 // own `outcome`, so that a slip there can't change the judge too.
@@ -78,4 +78,20 @@ test "a step that gains nothing is dropped" {
 test "a step that only saves compressor time is kept" {
   station = station_of(["bank A 50 L 150 bar", "cylinder 1 12 L 50 bar rated 232 bar"])
   expect best_plan(station).steps.size == 1
+}
+
+fn expect_every_step_gains(station: Station) {
+  plan = best_plan(station, work: 200_000)
+  made = plan.steps.map(step => step.connection)
+  for at in 0..made.size {
+    expect score(station, carry_out(station, made[..at] + made[at + 1..])) > score(station, plan)
+  }
+}
+
+test "on a real boat, leaving out any one step would cost a cylinder or a minute" (seed: u16) {
+  expect_every_step_gains(real_station(seed))
+}
+
+test "a step is dropped even if it only became useless when an earlier one was" {
+  expect_every_step_gains(real_station(each(14, 17, 19, 23)))
 }
