@@ -1,3 +1,4 @@
+import ./boat { Boat }
 import ./helpers { random_station, real_station, station_of }
 
 // The number of short cylinders, and the compressor's minutes. It's kept apart from the search's
@@ -24,11 +25,53 @@ fn best_possible(station: Station, made: [Connection]) -> (Int, Int) {
   best
 }
 
-test "on 60 small boats, it fills as many as any sequence of connections could" {
+fn score_in_turn(station: Station, cylinders: [Size], banks: [Size]) -> (Int, Int) {
+  made = cylinders.flat_map(cylinder => banks.map(bank => Connection { bank, cylinder }))
+  score(station, carry_out(station, made))
+}
+
+// What a crew would do with no search: the cylinders that lack least first, each from the lowest
+// bank up. It's kept apart from `cascade`, so that a worse start can't pass for a greater gain.
+fn plain_score(station: Station) -> (Int, Int) {
+  rows = summarize(station, carry_out(station, [])).sorted_by(row => row.missing)
+  banks = positions(station.boat.banks.size).sorted_by(at => station.boat.banks[at].pressure)
+  score_in_turn(station, rows.map(row => row.cylinder), banks)
+}
+
+// Every way to place `items` among `others`, which keep their order.
+fn orders(items: [Size], others: [Size] = []) -> List<List<Size>> {
+  first = items.first() else return [copy others]
+  orders(items[1..], others).flat_map(rest => {
+    List.filled_by(rest.size + 1, at => rest[..at] + [first] + rest[at..])
+  })
+}
+
+// The best score for any of these orders of the cylinders, with any order of the banks.
+fn best_in_turn(station: Station, cylinder_orders: [List<Size>]) -> (Int, Int) {
+  var best = score_in_turn(station, [], [])
+  for banks in orders(positions(station.boat.banks.size)) {
+    for cylinders in cylinder_orders { best = min(best, score_in_turn(station, cylinders, banks)) }
+  }
+
+  best
+}
+
+test "on 60 small boats, it does as well as any sequence of connections could, to a minute" {
   set_time_limit(120s)
   (banks, cylinders) = each((1, 5), (2, 3), (3, 2))
-  station = random_station(each(0..20), banks, cylinders)
-  expect score(station, best_plan(station)).0 == best_possible(station, []).0
+  seed = each(0..20)
+  station = random_station(seed, banks, cylinders)
+  (short, minutes) = score(station, best_plan(station))
+  (fewest_short, fewest_minutes) = best_possible(station, [])
+  expect short == fewest_short
+
+  // On two of them, the last minute needs a plan that doesn't take each cylinder and bank in turn.
+  if banks == 3 and seed is 3 | 6 {
+    expect minutes <= fewest_minutes + 1
+    expect minutes <= best_in_turn(station, orders([0, 1])).1
+  } else {
+    expect minutes == fewest_minutes
+  }
 }
 
 test "the high bank is saved for the cylinder that needs it" {
@@ -61,6 +104,68 @@ test "it's never worse than the plain cascade, however little it may search" (
   station = random_station(seed, 3, 10)
   plain = carry_out(station, cascade(station).connections())
   expect score(station, best_plan(station, work)) <= score(station, plain)
+}
+
+test "nor is it worse than the plain cascade on a real boat" (seed: u16, work: u16) {
+  station = real_station(seed)
+  expect score(station, best_plan(station, work)) <= plain_score(station)
+}
+
+// The gains were 29 cylinders and 28 minutes when this was written. The floors leave a little room
+// for a change to the random numbers.
+test "on 12 real boats, it fills two more cylinders a boat than the plain cascade" {
+  set_time_limit(120s)
+  var cylinders_gained = 0, minutes_saved = 0
+  for seed in 0..12 {
+    station = real_station(u16(seed))
+    (plain, best) = (plain_score(station), score(station, best_plan(station)))
+    expect best <= plain
+    cylinders_gained += plain.0 - best.0
+    minutes_saved += plain.1 - best.1
+  }
+
+  expect cylinders_gained >= 28 and minutes_saved >= 26
+}
+
+// These boats have too little air for all their cylinders. At 1 L/min, a minute is a liter.
+test "on a real boat, the second stage leaves less for the compressor than the first alone" {
+  set_time_limit(120s)
+  (seed, least_saved) = each((4, 20), (9, 120), (11, 70), (21, 30))
+  station = Station(Boat { ..real_station(u16(seed)).boat, compressor: 1 })
+  (first, both) = (score(station, first_stage_plan(station)), score(station, best_plan(station)))
+  expect both.0 <= first.0 and first.1 - both.1 >= least_saved
+}
+
+test "if every cylinder is filled, the second stage takes a quarter off the checklist" {
+  set_time_limit(120s)
+  station = real_station(each(8, 16, 20))
+  plan = best_plan(station)
+  expect score(station, plan) == (0, 0)
+  expect plan.steps.size * 4 <= first_stage_plan(station).steps.size * 3
+}
+
+fn first_stage_plan(station: Station) -> Plan {
+  order = improve(station, cascade(station), :fill_one_more, work_per_stage)
+  carry_out(station, trim(station, carry_out(station, order.connections()), work_per_stage))
+}
+
+// A boat with 4 banks, whose own 21 cylinders are alike. The first three are guests'.
+fn fleet_station(seed: Int) -> Station {
+  var boat = random_station(seed, 4, 24).boat
+  for at, edit it in boat.cylinders {
+    it.is_overdue = false
+    if at >= 3 { (it.volume, it.pressure, it.rated) = (12, 50, 232) }
+  }
+
+  Station(boat)
+}
+
+// Such a boat has 12,144 orders of its cylinders and 24 of its banks, which are few enough to try.
+test "with 24 cylinders and 4 banks, it does as well as any order of each" {
+  set_time_limit(120s)
+  station = fleet_station(each(0..6))
+  expect score(station, best_plan(station))
+    <= best_in_turn(station, orders([0, 1, 2], others: positions(24)[3..]))
 }
 
 test "a step that gains nothing is dropped" {
