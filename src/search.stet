@@ -122,8 +122,9 @@ fn outcome(station: Station, plan: Plan) -> (Int, Int) {
 }
 
 // Drops each step that neither fills a cylinder nor saves the compressor a minute. It starts with
-// the last, where the banks have least to give. Dropping a step can make a later one useless, so it
-// goes over them again until none is dropped, or its work is used up.
+// the last, where the banks have least to give. Dropping a step can make a later one useless, or
+// leave air that's worth a new step at the end. So it goes on until nothing changes, or its work is
+// used up.
 fn trim(station: Station, plan: Plan, work: Int) -> List<Connection> {
   proved require ends_as_stepped(station, plan)
 
@@ -139,8 +140,35 @@ fn trim(station: Station, plan: Plan, work: Int) -> List<Connection> {
       if without <= best { best = without } else { kept.insert(at, dropped) }
     }
 
-    if kept.size == size_before { return kept }
+    if tries_left == 0 { return kept }
+    if kept.size < size_before { continue }
+
+    best_before = best
+    for connection in leftovers(station, carry_out(station, kept)).first_items(tries_left) {
+      tries_left -= 1
+      kept.push(connection)
+      longer = outcome(station, carry_out(station, kept))
+      if longer < best { best = longer } else { kept.pop() }
+    }
+
+    if best == best_before { return kept }
   }
+}
+
+// Each short cylinder, with each bank that the plan leaves higher than it.
+fn leftovers(station: Station, plan: Plan) -> List<Connection> {
+  proved require ends_as_stepped(station, plan)
+
+  var connections = List<Connection>()
+  for row in summarize(station, plan).filter(row => row.status is :short) {
+    for bank, vessel in plan.banks {
+      if vessel.density > row.density {
+        connections.push(Connection { bank, cylinder: row.cylinder })
+      }
+    }
+  }
+
+  connections
 }
 
 pub fn best_plan(station: Station, work: Int = work_per_stage) -> Plan {

@@ -200,3 +200,23 @@ test "on a real boat, leaving out any one step would cost a cylinder or a minute
 test "a step is dropped even if it only became useless when an earlier one was" {
   expect_every_step_gains(real_station(each(14, 17, 19, 23)))
 }
+
+fn expect_no_step_is_missed(station: Station, plan: Plan) {
+  made = plan.steps.map(step => step.connection)
+  for bank in 0..station.boat.banks.size {
+    for cylinder in 0..station.boat.cylinders.size {
+      longer = carry_out(station, made + [Connection { bank, cylinder }])
+      expect score(station, longer) == score(station, plan)
+    }
+  }
+}
+
+test "on a real boat, no further step would fill a cylinder or save a minute" (seed: u16) {
+  station = real_station(seed)
+  expect_no_step_is_missed(station, best_plan(station, work: 200_000))
+}
+
+test "air that a dropped step leaves in a bank is offered to the short cylinders" {
+  station = real_station(680)
+  expect_no_step_is_missed(station, best_plan(station, work: 50_000))
+}
