@@ -1,4 +1,4 @@
-import server/scenarios { CommandResult, run_command }
+import server/scenarios { CommandResult, run_command, write_file }
 import ./helpers { settings }
 
 fn with_tool(scene: fn()) {
@@ -89,5 +89,13 @@ test "a mistake prints no plan, and has its own exit code" with scenarios {
     expect run_command("nowhere")
       == CommandResult { exit_code: 2, stderr: "cascade: \"nowhere\": no such file or folder\n" }
     expect run_command("--fast").exit_code == 2
+  })
+}
+
+test "a sheet that isn't UTF-8 gets no plan" with scenarios {
+  with_tool(() => {
+    write_file("latin1.txt", concat([small_sheet, "\n# 35 ", [0xb0], "C"]))
+    expect run_command("latin1.txt")
+      == CommandResult { exit_code: 1, stderr: "cascade: the sheet isn't UTF-8 text\n" }
   })
 }

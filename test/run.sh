@@ -40,3 +40,9 @@ echo 'bank A 50 L 3000 psi' | "$PROGRAM" > out 2> err || code=$?
 [ "$code" = 1 ]
 [ ! -s out ]
 grep -q 'line 1: expected' err
+
+# A plan that's cut off doesn't pass for a whole one. This one is far more than a pipe holds.
+echo 0 > code
+{ "$PROGRAM" sheet.txt 2> err || echo $? > code; } | head -n 1 > out
+[ "$(cat code)" = 3 ]
+grep -q 'the plan is incomplete' err
