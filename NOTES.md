@@ -15,12 +15,14 @@
 
 ## Rules that must always hold
 
-1. No step takes a cylinder above its rated pressure, on deck or later in the sea.
+1. No step takes a cylinder above its rated pressure, on deck or later in the sea. That holds even
+   if a valve that's to be closed "when equal" is left open.
 2. Gas only moves from higher pressure to lower.
 3. A cylinder that's marked overdue for testing is never filled.
-4. Every other cylinder appears exactly once in the summary, as full or short.
+4. Every other cylinder appears exactly once in the summary, as full or short. The summary has each
+   cylinder and bank as the steps leave it.
 5. The plan never counts on gas that isn't there: each step starts from what the steps before it
-   left, and a cylinder gains no more than its bank loses.
+   left, and a cylinder gains no more than its bank loses. Nor is any lost, beyond rounding.
 6. The compressor time is enough to top up every short cylinder.
 
 ## Other rules that a user would notice
@@ -31,7 +33,8 @@
   fewest steps. So leftover air goes into short cylinders, unless a step wouldn't save a minute.
 - A bank isn't opened if it's within a few tenths of a bar of the cylinder.
 - The same sheet always gives the same plan. The search does a fixed amount of work, so with
-  hundreds of cylinders it's less thorough, and may leave in steps that gain little.
+  hundreds of cylinders it's less thorough, and may leave in steps that gain little, or leave a
+  little air unused.
 - Pressures are rounded down to 0.1 bar, and the compressor time up to a minute. An empty cylinder
   that cools can read just under 0. Free air is measured at 20 °C and 1.01325 bar.
 - A cylinder that arrives above its safe pressure is left alone, listed as full, and warned about.

@@ -59,22 +59,52 @@ sheet, 2 for a wrong option or a file that can't be read, and 3 if the plan coul
 
 ## What's proved, and what's only tested
 
-These are proved for every sheet, whatever order the search proposes. They take their pressures from
-the program's tables of air's density, which are checked on every run to rise with the pressure.
+These are proved for every sheet, whatever order the search proposes:
 
-- No step takes a cylinder above its rated pressure, at the filling or the sea temperature.
+- No step takes a cylinder above its rated pressure, at the filling or the sea temperature, or above
+  its "Never go above", which is the highest reading that's safe at both.
+- A step ends either at that reading or level with the bank. It's marked "close when equal" only if
+  the valve could be left open without passing the rating.
 - In each step gas moves from the bank to the cylinder, and the bank never ends the lower of the two.
-- No step fills an overdue cylinder.
-- Each step starts from what the earlier ones left, and a cylinder gains no more than its bank loses.
+- No step fills an overdue cylinder, and no cylinder ends with less air than it came with.
+- Each step starts from what the earlier ones left, and its readings are those pressures, rounded
+  down. A cylinder gains what its bank loses, less a rounding of under a nanomole for each liter of
+  the two. The boat never ends with more air than it began with.
+- A connection that the search proposes is passed over only if its cylinder is overdue or full, or
+  its bank is less than a small, fixed gap higher.
 - Every cylinder that isn't overdue has exactly one row in the summary, and an overdue one has none.
   It's full if the steps leave it at or above its highest safe reading, and otherwise short.
+- Each bank's "After" is what the steps leave in it, rounded down.
 - The compressor time is the fewest whole minutes that supply what the short cylinders lack.
+- Apart from its help, the command writes nothing to standard output but the page for such a plan.
+
+The proofs stop in three places:
+
+- They start from the sheet as it was read, and end at the numbers and choices that go on the page.
+  They don't cover its words or its columns.
+- They take their pressures from two tables of air's density, which are proved to be those for the
+  sheet's temperatures, and checked on every run to rise with the pressure.
+- They're about runs that finish. Overflow, and a pressure beyond the tables, are checked on every
+  run, and would stop the program before it printed anything.
 
 These are only tested:
 
-- The equation, and so the tables and the density of free air. It's within 0.3% of handbook values
-  from 250 to 350 K and up to 500 bar.
-- Reading the sheet, and printing the page. A model of the crew follows the printed page for
-  generated sheets, and checks its pressures and the rules above.
-- How good the order is. On 60 small boats it fills as many cylinders as any order could, but that
-  isn't guaranteed. A boat's sheet takes about half a second, and 10,000 cylinders a few seconds.
+- The equation, and so the tables, looking a pressure up in them, and the density of free air. It's
+  within 0.3% of handbook values from 250 to 350 K and up to 500 bar.
+- Reading the sheet.
+- Printing the page, including its warnings, the two pressures of each cylinder in the summary, and
+  the count of full and short. A model of the crew follows the page for generated sheets, works out
+  each pressure for itself, and accounts for every word.
+- How good the order is. The best isn't guaranteed.
+  - On 60 boats of up to five cylinders, it fills as many as any sequence of connections could. It
+    leaves the least compressor time on 58, and at most a minute more on the other two.
+  - On six boats of 4 banks and 24 cylinders, 21 of them alike, it does as well as any plan that
+    offers each cylinder in turn the banks in one order.
+  - On generated boats of 4 to 6 banks and 20 to 30 cylinders, it's never worse than the plain
+    cascade. Leaving out any one step would cost a cylinder or a minute, and adding one at the end
+    would gain neither. On 12 such boats it fills at least 28 more cylinders in all than the cascade,
+    and saves at least 26 minutes.
+  - The search's second stage spares the compressor on four boats that are short of air, though by
+    less than 150 L each. On three with enough air, it takes a quarter or more off the checklist.
+
+A boat's sheet takes about half a second, and 10,000 cylinders a few seconds.
