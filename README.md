@@ -70,8 +70,8 @@ These are proved for every sheet, whatever order the search proposes:
 - Each step starts from what the earlier ones left, and its readings are those pressures, rounded
   down. A cylinder gains what its bank loses, less a rounding of under a nanomole for each liter of
   the two. The boat never ends with more air than it began with.
-- A connection that the search proposes is passed over only if its cylinder is overdue or full, or
-  its bank is less than a small, fixed gap higher.
+- None of the connections that the search settles on is left undone. By the end, its cylinder is
+  overdue or full, or its bank is less than a small, fixed gap higher.
 - Every cylinder that isn't overdue has exactly one row in the summary, and an overdue one has none.
   It's full if the steps leave it at or above its highest safe reading, and otherwise short.
 - Each bank's "After" is what the steps leave in it, rounded down.
@@ -102,8 +102,8 @@ These are only tested:
     offers each cylinder in turn the banks in one order.
   - On generated boats of 4 to 6 banks and 20 to 30 cylinders, it's never worse than the plain
     cascade. Leaving out any one step would cost a cylinder or a minute, and adding one at the end
-    would gain neither. On 12 such boats it fills at least 28 more cylinders in all than the cascade,
-    and saves at least 26 minutes.
+    would gain neither. On 12 such boats it fills at least 28 more cylinders in all than the
+    cascade, and saves at least 26 minutes.
   - The search's second stage spares the compressor on four boats that are short of air, though by
     less than 150 L each. On three with enough air, it takes a quarter or more off the checklist.
 
