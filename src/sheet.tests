@@ -69,6 +69,18 @@ test "an invisible character doesn't make an overdue cylinder a new one" {
     == "line 5: cylinder {twin} is listed twice"
 }
 
+test "nor does a blank that Unicode doesn't call ignorable" {
+  size = "12 L 50 bar rated 232 bar"
+  twin = each("A1\u{2800}", "A1\u{fff9}", "A1\u{fffc}")
+  expect refusal("cylinder A1 {size} overdue\ncylinder {twin} {size}")
+    == "line 5: cylinder {twin} is listed twice"
+}
+
+test "a name that would print as a blank is refused" {
+  expect refusal("cylinder \u{200b} 12 L 50 bar rated 232 bar overdue")
+    == "line 4: a name has to have a visible character in it"
+}
+
 test "a wrong word, unit or number is refused" {
   expect refusal("tank 1")
     == `line 4: expected filling, sea, compressor, bank or cylinder, but found "tank"`
