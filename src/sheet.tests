@@ -81,6 +81,37 @@ test "a name that would print as a blank is refused" {
     == "line 4: a name has to have a visible character in it"
 }
 
+// Every character that Unicode gives no shape, or whose shape is a blank. Private and unassigned
+// ones are too many, so only the ends of their ranges are here.
+fn shapeless_chars() -> List<Char> {
+  var codes: List<Int> = [0x2800, 0xfffc, 0x16fe4, 0x1d159]
+  for property in ["Default_Ignorable_Code_Point", "Control", "Format", "Separator"] {
+    for ends in ranges(property).chunks(2) {
+      for code in ends[0]..=ends[1] { codes.push(code) }
+    }
+  }
+
+  (codes + ranges("Private_Use") + ranges("Unassigned")).filter_map(code => Char.of(u32(code)))
+}
+
+fn ranges(property: Str) -> List<Int> {
+  unicode.property_ranges(property) else panic("Unicode has this property")
+}
+
+test "no character without a shape makes a name, or tells two names apart" {
+  (keyword, size) = each(("bank", "50 L 9 bar"), ("cylinder", "12 L 50 bar rated 232 bar"))
+  for c in shapeless_chars() {
+    for name in ["{c}", "{c}A1", "A{c}1", "A1{c}"] {
+      expect refusal("{keyword} A1 {size}\n{keyword} {name} {size}") != "accepted"
+    }
+  }
+}
+
+test "names that look different are different" {
+  names = ["1", "#1", "1.", "1*", "e", "é", "مريم", "مَريم", "🐟", "🐙", "★", "⠁"]
+  expect refusal(names.map(name => "bank {name} 50 L 9 bar").join("\n")) == "accepted"
+}
+
 test "a wrong word, unit or number is refused" {
   expect refusal("tank 1")
     == `line 4: expected filling, sea, compressor, bank or cylinder, but found "tank"`
