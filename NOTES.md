@@ -40,6 +40,7 @@
 - A cylinder that arrives above its safe pressure is left alone, listed as full, and warned about.
 - A sheet with any word that isn't understood gets no plan, and nor does one that names a bank or a
   cylinder twice, whatever the case of its letters or any invisible characters in it.
+- A name needs a visible character, and can't have a control character.
 - Lines end with LF or CR LF. A comment with any other line break inside it is refused, since it
   could hide a cylinder.
 - A sheet may have pressures from 0 to 500 bar, ratings from 1 to 500 bar, temperatures from -20 to

@@ -86,8 +86,7 @@ fn check_comment(line: Str) {
 
 // A cylinder that's listed twice could be marked overdue on just one of its lines.
 fn Sheet.list_once(edit self, keyword: Keyword, name: Str) {
-  visible = unicode.split_where(name, c => unicode.is_default_ignorable(c)).join("")
-  key = (keyword, unicode.name_key(visible))
+  key = (keyword, as_seen(name))
   if @listed.has(key) {
     subject = "{keyword.name} {name}"
     fail SheetError { message: "{subject.trim()} is listed twice" }
@@ -101,7 +100,22 @@ fn name(word: Str) -> Text {
     fail SheetError { message: "a name can't have a control character in it" }
   }
 
+  if as_seen(word).is_empty() {
+    fail SheetError { message: "a name has to have a visible character in it" }
+  }
+
   word
+}
+
+// A name as the crew would read it, which is whatever its case, and without what they can't see.
+fn as_seen(name: Str) -> Text {
+  unicode.name_key(unicode.split_where(name, c => not is_visible(c)).join(""))
+}
+
+fn is_visible(c: Char) -> Bool {
+  // The braille blank, the mark left by a pasted picture, the Khitan filler and the null notehead.
+  is_blank = c is '\u{2800}' | '\u{fffc}' | '\u{16fe4}' | '\u{1d159}'
+  unicode.is_printable(c) and not unicode.is_default_ignorable(c) and not is_blank
 }
 
 fn number<D: Decimal>(word: Str) -> D {
