@@ -53,6 +53,11 @@ test "a mark that might mean overdue is never passed over" {
     == `line 4: expected a line such as "cylinder NAME 12 L 50 bar rated 232 bar [overdue]"`
 }
 
+test "a cylinder that's called overdue isn't taken for one that may be filled" {
+  expect refusal("cylinder {each("7(overdue)", "7-Overdue", "OVERDUE")} 12 L 50 bar rated 232 bar")
+    == `line 4: the name says overdue, so the line has to end with "overdue"`
+}
+
 test "nothing may be listed twice" {
   size = "12 L 50 bar rated 232 bar"
   expect refusal("cylinder a1 {size} overdue\ncylinder A1 {size}")
