@@ -58,6 +58,21 @@ test "a cylinder that's called overdue isn't taken for one that may be filled" {
     == `line 4: the name says overdue, so the line has to end with "overdue"`
 }
 
+test "a cylinder with overdue anywhere on its line is never one that may be filled" {
+  line = "cylinder A7 12 L 50 bar rated 232 bar"
+  word = each("overdue", "OverDue", "over\u{ad}due")
+  (before, after) = each(("", ""), (" ", " "), (" ", ""), ("", " "), ("-", ""), ("(", ")"))
+  for at in 0..=line.size {
+    boat = read(settings + "{line[..at]}{before}{word}{after}{line[at..]}") catch _ { continue }
+    expect boat.cylinders.map(it => it.is_overdue) == [true]
+  }
+}
+
+test "a name may say overdue if its line does too" {
+  boat = read(settings + "cylinder 7(overdue) 12 L 50 bar rated 232 bar overdue")
+  expect boat.cylinders.map(it => (it.name, it.is_overdue)) == [("7(overdue)", true)]
+}
+
 test "nothing may be listed twice" {
   size = "12 L 50 bar rated 232 bar"
   expect refusal("cylinder a1 {size} overdue\ncylinder A1 {size}")
