@@ -48,6 +48,8 @@ And here's its plan:
 - Each line needs its units, as above. Sizes are water volumes, and pressures are gauge readings at
   the filling temperature. A number may have one decimal place.
 - `filling`, `sea` and `compressor` are needed once each. The compressor's rate is in free air.
+- To mark a cylinder as overdue for testing, end its line with `overdue`. A line that has that word
+  only in its name is refused. A comment marks nothing.
 - A name is one word. A comment begins with `#`, and has a line to itself.
 - A cylinder is full at its rated pressure. If the sea is warmer than the filling, it's full at the
   lower pressure that warms to the rating. To fill one to less, enter a lower rating.

@@ -68,7 +68,7 @@ fn Sheet.add_line(edit self, line: Str) {
           volume: volume(liters),
           pressure: gauge(bar),
           rated: rating(rated),
-          is_overdue: lowered.last() == "overdue",
+          is_overdue: is_overdue(words[1], is_marked: lowered.last() == "overdue"),
         })
     else => fail SheetError { message: "expected a line such as \"{keyword.form}\"" }
   }
@@ -93,6 +93,15 @@ fn Sheet.list_once(edit self, keyword: Keyword, name: Str) {
   }
 
   @listed.add(key)
+}
+
+// A name such as 7(overdue) may be meant as the mark, so it can't go without one.
+fn is_overdue(name: Str, is_marked: Bool) -> Bool {
+  if not is_marked and as_seen(name).contains("overdue") {
+    fail SheetError { message: `the name says overdue, so the line has to end with "overdue"` }
+  }
+
+  is_marked
 }
 
 fn name(word: Str) -> Text {
