@@ -151,6 +151,12 @@ test "a wrong word, unit or number is refused" {
     == "line 4: the compressor's rate has to be from 1 to 100000 L/min"
 }
 
+test "a thousands point or a stray e doesn't make a number another one" {
+  liters = each("1.200", "1e2")
+  expect refusal("bank A {liters} L 300 bar")
+    == "line 4: expected a number with at most one decimal place, but found \"{liters}\""
+}
+
 test "each setting is needed" {
   expect read("") fails SheetError { message: `a line such as "filling 35 C" is missing` }
   expect read("filling 35 C") fails SheetError { message: `a line such as "sea 26 C" is missing` }
