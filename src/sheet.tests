@@ -157,6 +157,49 @@ test "a thousands point or a stray e doesn't make a number another one" {
     == "line 4: expected a number with at most one decimal place, but found \"{liters}\""
 }
 
+// Every word of this many characters, out of a few that numbers are written with.
+fn spellings(size: Size) -> List<Text> {
+  if size == 0 { return [""] }
+  spellings(size - 1).flat_map(start => "01.E+".char_list().map(c => "{start}{c}"))
+}
+
+// The tenths in a word of digits that has at most one of them after its point.
+fn tenths_in(word: Str) -> Int? {
+  (whole, point) = word.trim_prefix("+").cut('.')
+  fraction = point else ""
+  if fraction.size > 1 { return none }
+  Int(try (whole + fraction).parse_digits(10)) * if fraction.is_empty() { 10 } else { 1 }
+}
+
+test "each number on a sheet is read as it's written, or else refused" {
+  form =
+    "filling _ C\nsea _ C\ncompressor _ L/min\nbank A _ L _ bar\ncylinder 1 _ L _ bar rated _ bar"
+  parts = form.split('_').list()
+  place = each(0..8)
+  for word in spellings(each(1..=5)) {
+    written = tenths_in(word)
+    text = parts[..place + 1].join("1") + word + parts[place + 1..].join("1")
+    boat = read(text) catch _ {
+      expect written is not some(10..=800)  // From 1 to 80 is in range for all of them.
+      continue
+    }
+
+    (bank, it) = (boat.banks[0], boat.cylinders[0])
+    numbers: List<Int> = [
+      boat.filling.units,
+      boat.sea.units,
+      boat.compressor.units,
+      bank.volume.units,
+      bank.pressure.units,
+      it.volume.units,
+      it.pressure.units,
+      it.rated.units,
+    ]
+
+    expect written == numbers[place]
+  }
+}
+
 test "each setting is needed" {
   expect read("") fails SheetError { message: `a line such as "filling 35 C" is missing` }
   expect read("filling 35 C") fails SheetError { message: `a line such as "sea 26 C" is missing` }
