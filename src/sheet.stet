@@ -127,8 +127,12 @@ fn is_visible(c: Char) -> Bool {
   unicode.is_printable(c) and not unicode.is_default_ignorable(c) and not is_blank
 }
 
+// `D.read` alone would take 1.200 for 1.2, though it may mean 1,200, and a mistyped 1e2 for 100.
 fn number<D: Decimal>(word: Str) -> D {
-  D.read(word) else fail SheetError {
+  (_, fraction) = word.cut('.')
+  is_plain = (fraction else "").size <= 1 and not word.bytes.any(c => c.is_letter())
+  if is_plain and D.read(word) is some(value) { return value }
+  fail SheetError {
     message: "expected a number with at most one decimal place, but found \"{word}\"",
   }
 }
