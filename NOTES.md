@@ -10,13 +10,24 @@
   the pressure that warms to the rating, and that counts as full.
 - **What is at the filling temperature?** The spec gives no temperature for the banks. Banks and
   cylinders are all taken to be at the filling temperature, from the first reading to the last step.
+  If the banks are really cooler, "close when equal" isn't safe by itself. With `filling 45 C` and
+  banks at 26 °C, such a valve left open passed the rating on 9 of 12 simulated boats, by up to 11
+  bar. Should the crew enter the banks' temperature, or should every step name its stop?
 - **What does the compressor time cover?** Only topping up the short cylinders, and not recharging
   the banks. The spec gives no rate for the compressor, so the crew enters one.
+- **Is one more full cylinder worth more changes of hose?** The search finishes each cylinder before
+  the next. Taking the cylinders in a different order for each bank filled one more on 5 of 784
+  generated boats, but connects each cylinder several times.
+- **When are two names the same cylinder?** Today 7, 07, #7 and the Arabic ٧ are four cylinders, and
+  a Latin and a Cyrillic A are two. So one that's listed under two spellings, and marked overdue
+  under just one, is filled. Refusing such pairs would also refuse a boat that has both.
+- **Should a sheet have to end with a line such as `end`?** Today one that was cut short is taken as
+  whole, if the cut is at the end of a line or just before `overdue`.
 
 ## Rules that must always hold
 
-1. No step takes a cylinder above its rated pressure, on deck or later in the sea. That holds even
-   if a valve that's to be closed "when equal" is left open.
+1. No step takes a cylinder above its rated pressure, on deck or later in the sea. With the banks at
+   the filling temperature, that holds even if a valve that's to be closed "when equal" is left open.
 2. Gas only moves from higher pressure to lower.
 3. A cylinder that's marked overdue for testing is never filled.
 4. Every other cylinder appears exactly once in the summary, as full or short. The summary has each

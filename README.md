@@ -53,8 +53,8 @@ And here's its plan:
 - A name is one word. A comment begins with `#`, and has a line to itself.
 - A cylinder is full at its rated pressure. If the sea is warmer than the filling, it's full at the
   lower pressure that warms to the rating. To fill one to less, enter a lower rating.
-- Close each valve before you open the next. Real gauges will differ a little from the plan, so
-  watch them, and keep to each cylinder's "Never go above".
+- Close each valve before you open the next. Real gauges will differ from the plan, so watch them
+  at every step, even a "close when equal", and keep to each cylinder's "Never go above".
 
 It exits with 0 if it printed a plan, even one with short cylinders, with 1 for a mistake in the
 sheet, 2 for a wrong option or a file that can't be read, and 3 if the plan couldn't be written.
@@ -80,8 +80,12 @@ These are proved for every sheet, whatever order the search proposes:
 - The compressor time is the fewest whole minutes that supply what the short cylinders lack.
 - Apart from its help, the command writes nothing to standard output but the page for such a plan.
 
-The proofs stop in three places:
+The proofs stop in five places:
 
+- They take the banks and cylinders to be at the filling temperature throughout. A cooler bank
+  keeps more pressure than the plan expects, so a "close when equal" valve that's left open can
+  then pass the rating.
+- They don't say that the search proposes anything. A plan with no steps would meet them.
 - They start from the sheet as it was read, and end at the numbers and choices that go on the page.
   They don't cover its words or its columns.
 - They take their pressures from two tables of air's density, which are proved to be those for the
@@ -92,12 +96,14 @@ The proofs stop in three places:
 These are only tested:
 
 - The equation, and so the tables, looking a pressure up in them, and the density of free air. It's
-  within 0.3% of handbook values from 250 to 350 K and up to 500 bar.
+  within 0.3% of handbook values from 250 to 350 K and up to 500 bar. Both the equation and those
+  values were written from memory, and haven't been checked against their sources.
 - Reading the sheet.
 - Printing the page, including its warnings, the two pressures of each cylinder in the summary, and
   the count of full and short. A model of the crew follows the page for generated sheets, works out
   each pressure for itself, and accounts for every word.
-- How good the order is. The best isn't guaranteed.
+- How good the order is. The best isn't guaranteed. The search offers each cylinder in turn the
+  banks in one order, and now and then a plan that came back to a cylinder would fill one more.
   - On 60 boats of up to five cylinders, it fills as many as any sequence of connections could. It
     leaves the least compressor time on 58, and at most a minute more on the other two.
   - On six boats of 4 banks and 24 cylinders, 21 of them alike, it does as well as any plan that
