@@ -11,7 +11,7 @@
 - **What is at the filling temperature?** The spec gives no temperature for the banks. Banks and
   cylinders are all taken to be at the filling temperature, from the first reading to the last step.
   If the banks are really cooler, "close when equal" isn't safe by itself. With `filling 45 C` and
-  banks at 26 °C, such a valve left open passed the rating on 9 of 12 simulated boats, by up to 11
+  banks at 26 °C, such a valve left open passed the rating on 10 of 12 simulated boats, by up to 11
   bar. Should the crew enter the banks' temperature, or should every step name its stop?
 - **What does the compressor time cover?** Only topping up the short cylinders, and not recharging
   the banks. The spec gives no rate for the compressor, so the crew enters one.
