@@ -2,27 +2,11 @@
 
 ## Open questions about the spec
 
-- **What is "full"?** A cylinder that's filled warm to its rated pressure cools to less, and no step
-  may go higher to make up for that. So a cylinder is full once it has all that it may safely be
-  given, and the summary shows what that cools to.
-- **What if the sea is warmer than the filling?** The spec speaks only of cooling, but on a winter
-  night a cylinder filled to its rating would pass it in the water. The fill then stops lower, at
-  the pressure that warms to the rating, and that counts as full.
 - **What is at the filling temperature?** The spec gives no temperature for the banks. Banks and
   cylinders are all taken to be at the filling temperature, from the first reading to the last step.
   If the banks are really cooler, "close when equal" isn't safe by itself. With `filling 45 C` and
   banks at 26 °C, such a valve left open passed the rating on 10 of 12 simulated boats, by up to 11
   bar. Should the crew enter the banks' temperature, or should every step name its stop?
-- **What does the compressor time cover?** Only topping up the short cylinders, and not recharging
-  the banks. The spec gives no rate for the compressor, so the crew enters one.
-- **Is one more full cylinder worth more changes of hose?** The search finishes each cylinder before
-  the next. Taking the cylinders in a different order for each bank filled one more on 5 of 784
-  generated boats, but connects each cylinder several times.
-- **When are two names the same cylinder?** Today 7, 07, #7 and the Arabic ٧ are four cylinders, and
-  a Latin and a Cyrillic A are two. So one that's listed under two spellings, and marked overdue
-  under just one, is filled. Refusing such pairs would also refuse a boat that has both.
-- **Should a sheet have to end with a line such as `end`?** Today one that was cut short is taken as
-  whole, if the cut is at the end of a line or just before `overdue`.
 
 ## Rules that must always hold
 
@@ -40,6 +24,11 @@
 
 - The gas is dry air, the atmosphere is 1 bar, and the hoses hold nothing.
 - Gas goes only from a bank to a cylinder, with one valve open at a time.
+- A cylinder is full once it has all that it may safely be given, though it then cools to less. If
+  the sea is warmer than the filling, that's the lower pressure that warms to its rating.
+- The compressor time covers topping up the short cylinders, and not the banks.
+- One cylinder is finished before the next, which is worth more than the rare extra full one that
+  more changes of hose would bring. Only air that's left at the end may go to an earlier cylinder.
 - The best plan fills the most cylinders, then leaves the least for the compressor, and then has the
   fewest steps. So leftover air goes into short cylinders, unless a step wouldn't save a minute.
 - A bank isn't opened if it's within a few tenths of a bar of the cylinder.
@@ -51,6 +40,8 @@
 - A cylinder that arrives above its safe pressure is left alone, listed as full, and warned about.
 - A sheet with any word that isn't understood gets no plan, and nor does one that names a bank or a
   cylinder twice, whatever the case of its letters or any invisible characters in it.
+- Names that look different, such as 7, 07 and #7, are different cylinders.
+- A sheet needs no end line.
 - A name needs a visible character, and can't have a control character.
 - Lines end with LF or CR LF. A comment with any other line break inside it is refused, since it
   could hide a cylinder.

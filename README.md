@@ -51,6 +51,10 @@ And here's its plan:
 - To mark a cylinder as overdue for testing, end its line with `overdue`. A line that has that word
   only in its name is refused. A comment marks nothing.
 - A name is one word. A comment begins with `#`, and has a line to itself.
+- Names that look different, such as 7, 07 and #7, are different cylinders. Marking one as overdue
+  doesn't protect another spelling.
+- A sheet needs no end line, so one that was cut short can't always be told from a whole one. Check
+  the summary and the DO NOT FILL lines against the rack.
 - A cylinder is full at its rated pressure. If the sea is warmer than the filling, it's full at the
   lower pressure that warms to the rating. To fill one to less, enter a lower rating.
 - Close each valve before you open the next. Real gauges will differ from the plan, so watch them

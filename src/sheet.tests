@@ -132,6 +132,18 @@ test "names that look different are different" {
   expect refusal(names.map(name => "bank {name} 50 L 9 bar").join("\n")) == "accepted"
 }
 
+test "marking one spelling of a number overdue doesn't mark another" {
+  boat = read(
+    settings + """
+      cylinder 7 12 L 50 bar rated 232 bar overdue
+      cylinder 07 12 L 50 bar rated 232 bar
+      cylinder #7 12 L 50 bar rated 232 bar
+      """
+  )
+
+  expect boat.cylinders.map(it => it.is_overdue) == [true, false, false]
+}
+
 test "a wrong word, unit or number is refused" {
   expect refusal("tank 1")
     == `line 4: expected filling, sea, compressor, bank or cylinder, but found "tank"`
