@@ -48,6 +48,40 @@ test "prints the checklist, the cooled pressures and the compressor's time" with
   })
 }
 
+// If this bank is at 26 °C, the flow goes on past the rating.
+test "a step that ends just under the rating names its reading, and doesn't wait for equal"
+    with scenarios {
+  input = """
+    filling 45 C
+    sea 26 C
+    compressor 250 L/min
+    bank A 50 L 247 bar
+    cylinder 1 12 L 30 bar rated 200 bar
+    """
+
+  page = """
+    VALVE CHECKLIST, at 45.0 C
+    Close each valve when the cylinder reads the pressure shown, or sooner if the air stops flowing.
+    Connect cylinder 1, at 30.0 bar. Never go above 200.0 bar.
+      [ ]  1.  Open bank A  close at 199.4 bar  (bank 247.0 -> 199.4)
+
+    SUMMARY, in bar
+    Cylinder  Status  Rated  At 45.0 C  In the sea at 26.0 C  Top up to
+    1         short   200.0      199.4                 183.2      200.0
+
+    Bank  Before  After
+    A      247.0  199.4
+
+    0 full, 1 short.
+    Compressor time remaining: 1 min at 250 L/min.
+
+    """
+
+  with_tool(() => {
+    expect run_command("", input: input) == CommandResult { stdout: page }
+  })
+}
+
 test "with no banks, it's all left to the compressor" with scenarios {
   with_tool(() => {
     page = run_command("", input: settings + "cylinder 1 12 L 0 bar rated 300 bar").stdout
