@@ -2,16 +2,11 @@
 
 ## Open questions about the spec
 
-- **What is at the filling temperature?** The spec gives no temperature for the banks. Banks and
-  cylinders are all taken to be at the filling temperature, from the first reading to the last step.
-  If the banks are really cooler, "close when equal" isn't safe by itself. With `filling 45 C` and
-  banks at 26 °C, such a valve left open passed the rating on 10 of 12 simulated boats, by up to 11
-  bar. Should the crew enter the banks' temperature, or should every step name its stop?
+None.
 
 ## Rules that must always hold
 
-1. No step takes a cylinder above its rated pressure, on deck or later in the sea. With the banks at
-   the filling temperature, that holds even if a valve that's to be closed "when equal" is left open.
+1. No step takes a cylinder above its rated pressure, on deck or later in the sea.
 2. Gas only moves from higher pressure to lower.
 3. A cylinder that's marked overdue for testing is never filled.
 4. Every other cylinder appears exactly once in the summary, as full or short. The summary has each
@@ -19,10 +14,17 @@
 5. The plan never counts on gas that isn't there: each step starts from what the steps before it
    left, and a cylinder gains no more than its bank loses. Nor is any lost, beyond rounding.
 6. The compressor time is enough to top up every short cylinder.
+7. A crew that closes each valve as its step says never takes a cylinder's gauge above its "Never go
+   above", however warm or cool the banks are. So every step names a reading to close at, and the
+   page never says to wait for equal pressures.
+8. With the banks at the filling temperature, a step that doesn't say STOP is still safe if its
+   valve is left open.
 
 ## Other rules that a user would notice
 
 - The gas is dry air, the atmosphere is 1 bar, and the hoses hold nothing.
+- The crew doesn't enter the banks' temperature. The plan takes banks and cylinders to be at the
+  filling temperature, from the first reading to the last step.
 - Gas goes only from a bank to a cylinder, with one valve open at a time.
 - A cylinder is full once it has all that it may safely be given, though it then cools to less. If
   the sea is warmer than the filling, that's the lower pressure that warms to its rating.

@@ -26,12 +26,13 @@ And here's its plan:
     DO NOT FILL cylinder 2: it's overdue for testing.
 
     VALVE CHECKLIST, at 35.0 C
+    Close each valve when the cylinder reads the pressure shown, or sooner if the air stops flowing.
     Connect cylinder 1, at 50.0 bar. Never go above 200.0 bar.
-      [ ]  1.  Open bank low   close when equal, at 129.8 bar  (bank 150.0 -> 129.8)
-      [ ]  2.  Open bank high  STOP and close at 200.0 bar     (bank 230.0 -> 211.3)
+      [ ]  1.  Open bank low   close at 129.8 bar           (bank 150.0 -> 129.8)
+      [ ]  2.  Open bank high  STOP and close at 200.0 bar  (bank 230.0 -> 211.3)
     Connect cylinder 3, at 20.0 bar. Never go above 232.0 bar.
-      [ ]  3.  Open bank low   close when equal, at 103.8 bar  (bank 129.8 -> 103.8)
-      [ ]  4.  Open bank high  close when equal, at 184.8 bar  (bank 211.3 -> 184.8)
+      [ ]  3.  Open bank low   close at 103.8 bar           (bank 129.8 -> 103.8)
+      [ ]  4.  Open bank high  close at 184.8 bar           (bank 211.3 -> 184.8)
 
     SUMMARY, in bar
     Cylinder  Status  Rated  At 35.0 C  In the sea at 26.0 C  Top up to
@@ -45,8 +46,8 @@ And here's its plan:
     1 full, 1 short.
     Compressor time remaining: 3 min at 250 L/min.
 
-- Each line needs its units, as above. Sizes are water volumes, and pressures are gauge readings at
-  the filling temperature. A number may have one decimal place.
+- Each line needs its units, as above. Sizes are water volumes, and pressures are gauge readings,
+  which the plan takes to be at the filling temperature. A number may have one decimal place.
 - `filling`, `sea` and `compressor` are needed once each. The compressor's rate is in free air.
 - To mark a cylinder as overdue for testing, end its line with `overdue`. A line that has that word
   only in its name is refused. A comment marks nothing.
@@ -57,8 +58,9 @@ And here's its plan:
   the summary and the DO NOT FILL lines against the rack.
 - A cylinder is full at its rated pressure. If the sea is warmer than the filling, it's full at the
   lower pressure that warms to the rating. To fill one to less, enter a lower rating.
-- Close each valve before you open the next. Real gauges will differ from the plan, so watch them
-  at every step, even a "close when equal", and keep to each cylinder's "Never go above".
+- Close each valve at its reading, or sooner if the air stops flowing, and before you open the next.
+  That keeps the gauge within its "Never go above", however warm or cool the banks are. STOP marks
+  the step that makes a cylinder full.
 
 It exits with 0 if it printed a plan, even one with short cylinders, with 1 for a mistake in the
 sheet, 2 for a wrong option or a file that can't be read, and 3 if the plan couldn't be written.
@@ -69,8 +71,10 @@ These are proved for every sheet, whatever order the search proposes:
 
 - No step takes a cylinder above its rated pressure, at the filling or the sea temperature, or above
   its "Never go above", which is the highest reading that's safe at both.
-- A step ends either at that reading or level with the bank. It's marked "close when equal" only if
-  the valve could be left open without passing the rating.
+- The reading at which a step says to close is never above that one, and it's marked STOP just when
+  the two are the same. This doesn't depend on the banks' temperature.
+- A step ends either at "Never go above" or level with the bank. It goes without a STOP only if the
+  valve could be left open without passing the rating.
 - In each step gas moves from the bank to the cylinder, and the bank never ends the lower of the two.
 - No step fills an overdue cylinder, and no cylinder ends with less air than it came with.
 - Each step starts from what the earlier ones left, and its readings are those pressures, rounded
@@ -87,8 +91,8 @@ These are proved for every sheet, whatever order the search proposes:
 The proofs stop in five places:
 
 - They take the banks and cylinders to be at the filling temperature throughout. A cooler bank
-  keeps more pressure than the plan expects, so a "close when equal" valve that's left open can
-  then pass the rating.
+  keeps more pressure than the plan expects, so a valve that's left open can then pass the rating,
+  even one without a STOP.
 - They don't say that the search proposes anything. A plan with no steps would meet them.
 - They start from the sheet as it was read, and end at the numbers and choices that go on the page.
   They don't cover its words or its columns.

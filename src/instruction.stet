@@ -3,7 +3,9 @@ import ./gas { Pressure }
 import ./plan { Change, Connection, Step, is_safe, keeps_the_rules }
 import ./station { Station }
 
-pub type Closing = when_equal | at_stop
+// Every valve is closed at a reading, since a bank that's cooler than the filling would flow on
+// past it. At the stop, that reading makes the cylinder full.
+pub type Closing = below_stop | at_stop
 
 pub data Readings { before: Pressure, after: Pressure }
 
@@ -14,8 +16,9 @@ pub data Instruction {
   cylinder: Readings,
 }
 
-// If the valve were left open until the flow ended, the cylinder would still be within its rating.
-// This looks only at the air that the two vessels start with, and not at how the step says it ends.
+// If the valve were left open until the flow ended, with the bank at the filling temperature, the
+// cylinder would still be within its rating. This looks only at the air that the two vessels start
+// with, and not at how the step says it ends.
 spec fn is_safe_left_open(station: Station, step: Step) -> Bool {
   bank = station.boat.banks.get(step.connection.bank) else return false
   cylinder = station.boat.cylinders.get(step.connection.cylinder) else return false
@@ -29,9 +32,12 @@ spec fn is_safe_left_open(station: Station, step: Step) -> Bool {
 fn Instruction.new(station: Station, step: Step) -> Instruction {
   proved require keeps_the_rules(station, step)
 
-  // A crew that closes the valve as it's told never passes the rating.
+  // The reading to close at is never past "Never go above". A gauge needs no bank's temperature.
+  claim result.cylinder.after <= station.stops[step.connection.cylinder]
+
+  // Only a valve that's marked STOP has to be closed in time to keep within the rating.
   claim match result.closing {
-    :when_equal => is_safe_left_open(station, step) and result.cylinder.after == result.bank.after
+    :below_stop => is_safe_left_open(station, step) and result.cylinder.after == result.bank.after
     :at_stop => station.filling.density(result.cylinder.after) == step.cylinder.after
   }
 
@@ -50,7 +56,7 @@ fn Instruction.new(station: Station, step: Step) -> Instruction {
 
   Instruction {
     connection: step.connection,
-    closing: if is_stopped { :at_stop } else { :when_equal },
+    closing: if is_stopped { :at_stop } else { :below_stop },
     bank: readings(station, step.bank),
     cylinder,
   }

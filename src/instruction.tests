@@ -11,8 +11,8 @@ fn closing_for(bank_liters: Str) -> (Closing, Pressure) {
 
 // A bank of a little over 40 L would end level with the cylinder at its rating.
 test closing_for {
-  "36"    => (:when_equal, 226.6)
-  "40"    => (:when_equal, 231.9)
+  "36"    => (:below_stop, 226.6)
+  "40"    => (:below_stop, 231.9)
   "40.1"  => (:at_stop, 232)
   "10000" => (:at_stop, 232)
 }

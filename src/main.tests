@@ -5,6 +5,12 @@ fn with_tool(scene: fn()) {
   scenarios.run(main, autostart: false, files: [("boat.txt", small_sheet)], scene)
 }
 
+fn expect_page(input: Str, page: Str) {
+  with_tool(() => {
+    expect run_command("", input: input) == CommandResult { stdout: page }
+  })
+}
+
 const small_sheet = """
   filling 35 C
   sea 26 C
@@ -20,12 +26,13 @@ const small_plan = """
   DO NOT FILL cylinder 2: it's overdue for testing.
 
   VALVE CHECKLIST, at 35.0 C
+  Close each valve when the cylinder reads the pressure shown, or sooner if the air stops flowing.
   Connect cylinder 1, at 50.0 bar. Never go above 200.0 bar.
-    [ ]  1.  Open bank low   close when equal, at 129.8 bar  (bank 150.0 -> 129.8)
-    [ ]  2.  Open bank high  STOP and close at 200.0 bar     (bank 230.0 -> 211.3)
+    [ ]  1.  Open bank low   close at 129.8 bar           (bank 150.0 -> 129.8)
+    [ ]  2.  Open bank high  STOP and close at 200.0 bar  (bank 230.0 -> 211.3)
   Connect cylinder 3, at 20.0 bar. Never go above 232.0 bar.
-    [ ]  3.  Open bank low   close when equal, at 103.8 bar  (bank 129.8 -> 103.8)
-    [ ]  4.  Open bank high  close when equal, at 184.8 bar  (bank 211.3 -> 184.8)
+    [ ]  3.  Open bank low   close at 103.8 bar           (bank 129.8 -> 103.8)
+    [ ]  4.  Open bank high  close at 184.8 bar           (bank 211.3 -> 184.8)
 
   SUMMARY, in bar
   Cylinder  Status  Rated  At 35.0 C  In the sea at 26.0 C  Top up to
@@ -77,9 +84,108 @@ test "a step that ends just under the rating names its reading, and doesn't wait
 
     """
 
-  with_tool(() => {
-    expect run_command("", input: input) == CommandResult { stdout: page }
-  })
+  expect_page(input, page)
+}
+
+test "only the step that makes a cylinder full says STOP" with scenarios {
+  input = """
+    filling 18 C
+    sea 26 C
+    compressor 250 L/min
+    bank A 50 L 90 bar
+    bank B 50 L 180 bar
+    bank C 50 L 241 bar
+    cylinder 1 12 L 10 bar rated 232 bar
+    """
+
+  page = """
+    The sea is warmer than the filling, so fills stop below the rated pressure.
+
+    VALVE CHECKLIST, at 18.0 C
+    Close each valve when the cylinder reads the pressure shown, or sooner if the air stops flowing.
+    Connect cylinder 1, at 10.0 bar. Never go above 222.9 bar.
+      [ ]  1.  Open bank A  close at 74.4 bar            (bank 90.0 -> 74.4)
+      [ ]  2.  Open bank B  close at 158.3 bar           (bank 180.0 -> 158.3)
+      [ ]  3.  Open bank C  STOP and close at 222.9 bar  (bank 241.0 -> 224.0)
+
+    SUMMARY, in bar
+    Cylinder  Status  Rated  At 18.0 C  In the sea at 26.0 C  Top up to
+    1         full    232.0      222.9                 231.9
+
+    Bank  Before  After
+    A       90.0   74.4
+    B      180.0  158.3
+    C      241.0  224.0
+
+    1 full, 0 short.
+    Compressor time remaining: none.
+
+    """
+
+  expect_page(input, page)
+}
+
+test "the checklist connects 07, though 7 is overdue" with scenarios {
+  input = """
+    filling 35 C
+    sea 26 C
+    compressor 250 L/min
+    bank A 50 L 300 bar
+    cylinder 7 12 L 50 bar rated 232 bar overdue
+    cylinder 07 12 L 50 bar rated 232 bar
+    """
+
+  page = """
+    DO NOT FILL cylinder 7: it's overdue for testing.
+
+    VALVE CHECKLIST, at 35.0 C
+    Close each valve when the cylinder reads the pressure shown, or sooner if the air stops flowing.
+    Connect cylinder 07, at 50.0 bar. Never go above 232.0 bar.
+      [ ]  1.  Open bank A  STOP and close at 232.0 bar  (bank 300.0 -> 244.7)
+
+    SUMMARY, in bar
+    Cylinder  Status  Rated  At 35.0 C  In the sea at 26.0 C  Top up to
+    07        full    232.0      232.0                 222.3
+
+    Bank  Before  After
+    A      300.0  244.7
+
+    1 full, 0 short.
+    Compressor time remaining: none.
+
+    """
+
+  expect_page(input, page)
+}
+
+test "with no steps, the page doesn't say how to close a valve" with scenarios {
+  input = """
+    filling 35 C
+    sea 26 C
+    compressor 250 L/min
+    bank A 50 L 40 bar
+    cylinder 1 12 L 50 bar rated 232 bar
+    cylinder 2 12 L 232 bar rated 232 bar
+    """
+
+  page = """
+    VALVE CHECKLIST, at 35.0 C
+    There's nothing to connect.
+
+    SUMMARY, in bar
+    Cylinder  Status  Rated  At 35.0 C  In the sea at 26.0 C  Top up to
+    1         short   232.0       50.0                  48.3      232.0
+    2         full    232.0      232.0                 222.3
+
+    Bank  Before  After
+    A       40.0   40.0
+
+    1 full, 1 short.
+    Compressor time remaining: 8 min at 250 L/min.
+
+    """
+
+  expect_page(input, page)
 }
 
 test "with no banks, it's all left to the compressor" with scenarios {

@@ -44,6 +44,7 @@ fn checklist(station: Station, steps: [Instruction]) -> Text {
   var text = "VALVE CHECKLIST, at {station.boat.filling} C\n"
   if steps.is_empty() { return text + "There's nothing to connect.\n" }
 
+  text += "Close each valve when the cylinder reads the pressure shown, or sooner if the air stops flowing.\n"
   cells = List.filled_by(steps.size, at => step_cells(station, at + 1, steps[at]))
   for at, line in unicode.format_table(cells, [:left, :right]).lines() {
     cylinder = steps[at].connection.cylinder
@@ -66,7 +67,7 @@ fn step_cells(station: Station, number: Int, step: Instruction) -> List<Text> {
     "Open bank {station.boat.banks[step.connection.bank].name}",
     match step.closing {
       :at_stop => "STOP and close at {step.cylinder.after} bar"
-      :when_equal => "close when equal, at {step.cylinder.after} bar"
+      :below_stop => "close at {step.cylinder.after} bar"
     },
     "(bank {step.bank.before} -> {step.bank.after})",
   ]

@@ -1,6 +1,8 @@
 // A model of the crew: it follows the printed page, works out each step from the gas equation in
 // floats, and checks the spec's rules on what it reads. It shares only that equation with the code,
-// and it accounts for every word on the page.
+// and it accounts for every word on the page. Its banks are at the filling temperature, and it
+// leaves open each valve that doesn't say STOP, which has to be safe and gives the plan's exact
+// figures.
 import ./air { Air }
 import ./boat { Boat, Cylinder }
 import ./gas { Bar, Liters, Temperature }
@@ -122,11 +124,15 @@ fn Crew.read_warnings(self, edit page: Page) {
 
 fn Crew.follow_checklist(edit self, edit page: Page) {
   page.read("VALVE CHECKLIST, at {@boat.filling} C")
-  if not page.is_at("Connect") {
+  if not page.is_at("Close") {
     page.read("There's nothing to connect.")
     return
   }
 
+  page.read(
+    "Close each valve when the cylinder reads the pressure shown, or sooner if the air stops flowing."
+  )
+  expect page.is_at("Connect")
   var step = 0
   while page.is_at("Connect") {
     blanks = page.read("Connect cylinder _ at _ bar. Never go above _ bar.")
@@ -143,8 +149,10 @@ fn Crew.follow_checklist(edit self, edit page: Page) {
 }
 
 fn Crew.follow_step(edit self, edit page: Page, step: Int, connected: Size) {
-  blanks = page.read("[ ] {step}. Open bank _ _ _ _ at _ bar (bank _ -> _")
-  [name, _, _, _, reached, before, after] = blanks[..] else panic("the form has seven blanks")
+  says_stop = page.lines[0].contains(" STOP and ")
+  closing = if says_stop { "STOP and close" } else { "close" }
+  blanks = page.read("[ ] {step}. Open bank _ {closing} at _ bar (bank _ -> _")
+  [name, reached, before, after] = blanks[..] else panic("the form has four blanks")
   opened = @boat.banks.find_where(it => it.name == name) else panic("no such bank")
   stop = F64(@stop(@boat.cylinders[connected]))
   edit bank = @banks[opened]
@@ -152,13 +160,11 @@ fn Crew.follow_step(edit self, edit page: Page, step: Int, connected: Size) {
   expect_reading(@deck, bank, before)
   expect bank.density() > cylinder.density()
 
-  density = match blanks[1..4].join(" ")[..] {
-    "STOP and close" => {
-      expect number(reached) == stop
-      density_at(@deck, stop)
-    }
-    "close when equal," => (bank.moles + cylinder.moles) / (bank.liters + cylinder.liters)
-    else => panic("the crew doesn't know when to close the valve")
+  expect says_stop == (number(reached) == stop)
+  density = if says_stop {
+    density_at(@deck, stop)
+  } else {
+    (bank.moles + cylinder.moles) / (bank.liters + cylinder.liters)
   }
 
   expect density <= density_at(@deck, stop) + 1e-4

@@ -23,11 +23,15 @@ check() {
   awk '$1 == "cylinder" && $NF != "overdue" { print $2 }' sheet.txt > expected
   awk '$2 == "full" || $2 == "short" { print $1 }' plan.txt | cmp - expected
 
-  # No overdue cylinder is connected, and no step passes its cylinder's rating.
+  # No overdue cylinder is connected, and each step closes at a reading within its rating.
   awk '
     NR == FNR { if ($1 == "cylinder") rated[$2 ","] = $NF == "overdue" ? 0 : $8; next }
     $1 == "Connect" { limit = rated[$3] }
-    $4 == "Open" { steps++; if ($11 + 0 > limit + 0) { print "unsafe: " $0; exit 1 } }
+    $4 == "Open" {
+      steps++
+      if (!match($0, /close at [0-9.]+ bar/)) { print "no reading: " $0; exit 1 }
+      if (substr($0, RSTART + length("close at ")) + 0 > limit + 0) { print "unsafe: " $0; exit 1 }
+    }
     END { if (!steps) exit 1 }
   ' sheet.txt plan.txt
 }
