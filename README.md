@@ -61,6 +61,10 @@ And here's its plan:
 - Close each valve at its reading, or sooner if the air stops flowing, and before you open the next.
   That keeps the gauge within its "Never go above", however warm or cool the banks are. STOP marks
   the step that makes a cylinder full.
+- Banks that are cooler than the filling end higher than the page shows. Warmer ones give less air,
+  and may leave short a cylinder that the page calls full. One may even have fallen a little below
+  the cylinder by its turn, so that air flows back when it's opened.
+- Closing at a rounded reading can leave a later gauge slightly off the plan.
 
 It exits with 0 if it printed a plan, even one with short cylinders, with 1 for a mistake in the
 sheet, 2 for a wrong option or a file that can't be read, and 3 if the plan couldn't be written.
@@ -110,6 +114,9 @@ These are only tested:
 - Printing the page, including its warnings, the two pressures of each cylinder in the summary, and
   the count of full and short. A model of the crew follows the page for generated sheets, works out
   each pressure for itself, and accounts for every word.
+- What a crew finds if its banks aren't at the filling temperature. A second model does as the page
+  says, with banks from -20 to 80 °C, and no gauge passes its "Never go above". It also shows cooler
+  banks ending higher, and warmer ones leaving a cylinder short.
 - How good the order is. The best isn't guaranteed. The search offers each cylinder in turn the
   banks in one order, and now and then a plan that came back to a cylinder would fill one more.
   - On 60 boats of up to five cylinders, it fills as many as any sequence of connections could. It

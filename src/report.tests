@@ -373,3 +373,41 @@ test "nor does it on any sheet that can be entered" (boat: Boat, banks_at: Tempe
 test "nor on a boat of a real size, with the coldest, the hottest or ordinary banks" {
   expect_no_overfill(random_station(each(0..5), 6, 30), each(-20, 26, 80))
 }
+
+// The words of the summary's row for this bank or cylinder, if it has one.
+fn summary_row(text: Str, name: Str) -> List<Text>? {
+  line = try text.lines().first_where(it => it.starts_with("{name} "))
+  line.words().map(word => "{word}")
+}
+
+test "with cooler banks, each cylinder ends as shown, and each bank that's opened ends higher" {
+  station = random_station(each(0..5), 4, 12)
+  text = report(station, best_plan(station, work: 5_000))
+  var rack = Rack(station.boat, station.boat.filling - each(10, 19))
+  expect rack.work(station.boat, text) == []
+
+  for at, it in station.boat.cylinders {
+    if summary_row(text, it.name) is some(row) {
+      expect_reading(rack.deck, rack.cylinders[at], row[3])
+    }
+  }
+
+  for at, it in station.boat.banks {
+    row = summary_row(text, it.name) else panic("every bank has a row")
+    if text.contains("Open bank {it.name} ") {
+      expect rack.banks[at].density() > density_at(rack.store, number(row[2]) + 0.1)
+    } else {
+      expect_reading(rack.store, rack.banks[at], row[2])
+    }
+  }
+}
+
+test "with warmer banks, the air can stop flowing before a cylinder that's called full is" {
+  station = station_of(["bank A 50 L 245 bar", "cylinder 1 12 L 30 bar rated 197 bar"])
+  text = report(station, best_plan(station))
+  expect text.contains("STOP and close at 197.0 bar") and text.contains("1 full, 0 short.")
+
+  var rack = Rack(station.boat, banks_at: 55)
+  expect rack.work(station.boat, text) == []
+  expect density_at(rack.deck, 193.0) < rack.cylinders[0].density() < density_at(rack.deck, 196.0)
+}
