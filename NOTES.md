@@ -2,7 +2,13 @@
 
 ## Open questions about the spec
 
-None.
+- **Does rule 8 have to allow for earlier valves that were closed at a rounded reading?** It's taken
+  to be about a step that starts as planned, since the ticket keeps every step and figure, and
+  accepts that rounding moves later gauges. But closing up to 0.1 bar early leaves that air in the
+  bank, so a later valve that's planned to end just under the rating can pass it if it's left open.
+  None of 1,000 generated boats had such a step. Sheets made to have one went 0.02 bar over with
+  ordinary sizes, and 7 bar over where a 10 L bank had first fed a 1,000 L cylinder. Closing at the
+  reading is always safe. Should such a step say STOP too, though it doesn't make a cylinder full?
 
 ## Rules that must always hold
 
@@ -18,7 +24,7 @@ None.
    above", however warm or cool the banks are. So every step names a reading to close at, and the
    page never says to wait for equal pressures.
 8. With the banks at the filling temperature, a step that doesn't say STOP is still safe if its
-   valve is left open.
+   valve is left open. This assumes that the step starts as planned: see the open question.
 
 ## Other rules that a user would notice
 

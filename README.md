@@ -78,7 +78,7 @@ These are proved for every sheet, whatever order the search proposes:
 - The reading at which a step says to close is never above that one, and it's marked STOP just when
   the two are the same. This doesn't depend on the banks' temperature.
 - A step ends either at "Never go above" or level with the bank. It goes without a STOP only if the
-  valve could be left open without passing the rating.
+  valve could be left open without passing the rating, starting from the planned pressures.
 - In each step gas moves from the bank to the cylinder, and the bank never ends the lower of the two.
 - No step fills an overdue cylinder, and no cylinder ends with less air than it came with.
 - Each step starts from what the earlier ones left, and its readings are those pressures, rounded
@@ -92,11 +92,14 @@ These are proved for every sheet, whatever order the search proposes:
 - The compressor time is the fewest whole minutes that supply what the short cylinders lack.
 - Apart from its help, the command writes nothing to standard output but the page for such a plan.
 
-The proofs stop in five places:
+The proofs stop in six places:
 
 - They take the banks and cylinders to be at the filling temperature throughout. A cooler bank
   keeps more pressure than the plan expects, so a valve that's left open can then pass the rating,
   even one without a STOP.
+- They take each step to end exactly as planned. Closing at a rounded reading leaves a little more
+  in the bank, so a later valve that's left open can then pass the rating, if it was planned to end
+  just under it. That's rare and slight, unless a bank has fed a cylinder far larger than itself.
 - They don't say that the search proposes anything. A plan with no steps would meet them.
 - They start from the sheet as it was read, and end at the numbers and choices that go on the page.
   They don't cover its words or its columns.
@@ -116,7 +119,8 @@ These are only tested:
   each pressure for itself, and accounts for every word.
 - What a crew finds if its banks aren't at the filling temperature. A second model does as the page
   says, with banks from -20 to 80 °C, and no gauge passes its "Never go above". It also shows cooler
-  banks ending higher, and warmer ones leaving a cylinder short.
+  banks ending higher, and warmer ones leaving a cylinder short. On five ordinary boats, with banks at
+  the filling temperature, it leaves each valve without a STOP open in turn, and overfills nothing.
 - How good the order is. The best isn't guaranteed. The search offers each cylinder in turn the
   banks in one order, and now and then a plan that came back to a cylinder would fill one more.
   - On 60 boats of up to five cylinders, it fills as many as any sequence of connections could. It

@@ -326,7 +326,8 @@ fn number_after(line: Str, words: Str) -> F64? {
   number(try (try rest).words().first())
 }
 
-// Works through the checklist, and returns the steps that took a gauge past its "Never go above".
+// Works through the checklist, and returns the steps that end with a gauge past its "Never go
+// above".
 fn Rack.work(edit self, boat: Boat, text: Str) -> List<Int> {
   var connected = 0, limit = 0.0, step = 0, overfills = List<Int>()
   for line in text.lines() {
@@ -410,4 +411,44 @@ test "with warmer banks, the air can stop flowing before a cylinder that's calle
   var rack = Rack(station.boat, banks_at: 55)
   expect rack.work(station.boat, text) == []
   expect density_at(rack.deck, 193.0) < rack.cylinders[0].density() < density_at(rack.deck, 196.0)
+}
+
+// Closes each valve at its reading but this step's, with the banks at the filling temperature.
+fn overfills_if_left_open(boat: Boat, text: Str, step: Int) -> List<Int> {
+  lines = text.lines().map(line => {
+    if line.contains(" {step}.  Open") { line.replace("close at", "left open") } else { "{line}" }
+  })
+
+  expect lines != text.lines().map(line => "{line}")
+  var rack = Rack(boat, boat.filling)
+  rack.work(boat, lines.join("\n"))
+}
+
+test "on ordinary boats, a valve without a STOP may be left open after others closed as told" {
+  station = random_station(each(0..5), 3, 6)
+  text = report(station, best_plan(station, work: 5_000))
+  for at, line in text.lines().filter(it => it.contains("Open bank")) {
+    if not line.contains("STOP") {
+      expect overfills_if_left_open(station.boat, text, at + 1) == []
+    }
+  }
+}
+
+// This records the open question in NOTES.md, and should change with its answer.
+test "air that a rounded reading leaves in a bank can carry a later open valve past the rating" {
+  station = station_of([
+    "bank A 50 L 230 bar",
+    "bank B 3 L 300 bar",
+    "cylinder 1 15 L 10 bar rated 177 bar",
+    "cylinder 2 12 L 30 bar rated 144.1 bar",
+  ])
+
+  text = report(station, best_plan(station))
+  expect text.contains("3.  Open bank A  close at 144.0 bar")
+  expect overfills_if_left_open(station.boat, text, 3) == [3, 4]  // Step 4 finds it already over.
+
+  // It's safe to close every valve as told, or to leave all those without a STOP open.
+  var rack = Rack(station.boat, station.boat.filling)
+  expect rack.work(station.boat, text) == []
+  follow(station.boat, text)
 }
