@@ -75,8 +75,8 @@ These are proved for every sheet, whatever order the search proposes:
 
 - No step takes a cylinder above its rated pressure, at the filling or the sea temperature, or above
   its "Never go above", which is the highest reading that's safe at both.
-- The reading at which a step says to close is never above that one, and it's marked STOP just when
-  the two are the same. This doesn't depend on the banks' temperature.
+- The reading at which a step says to close is never above "Never go above", and the step is marked
+  STOP just when the two are the same. This doesn't depend on the banks' temperature.
 - A step ends either at "Never go above" or level with the bank. It goes without a STOP only if the
   valve could be left open without passing the rating, starting from the planned pressures.
 - In each step gas moves from the bank to the cylinder, and the bank never ends the lower of the two.
@@ -119,8 +119,9 @@ These are only tested:
   each pressure for itself, and accounts for every word.
 - What a crew finds if its banks aren't at the filling temperature. A second model does as the page
   says, with banks from -20 to 80 °C, and no gauge passes its "Never go above". It also shows cooler
-  banks ending higher, and warmer ones leaving a cylinder short. On five ordinary boats, with banks at
-  the filling temperature, it leaves each valve without a STOP open in turn, and overfills nothing.
+  banks ending higher, and warmer ones leaving a cylinder short. On five ordinary boats, with banks
+  at the filling temperature, it leaves each valve without a STOP open in turn, and overfills
+  nothing.
 - How good the order is. The best isn't guaranteed. The search offers each cylinder in turn the
   banks in one order, and now and then a plan that came back to a cylinder would fill one more.
   - On 60 boats of up to five cylinders, it fills as many as any sequence of connections could. It
