@@ -2,19 +2,14 @@
 
 ## Open questions about the spec
 
-- **Does rule 8 have to allow for earlier valves that were closed at a rounded reading?** It's taken
-  to be about a step that starts as planned, since the ticket keeps every step and figure, and
-  accepts that rounding moves later gauges. But closing up to 0.1 bar early leaves that air in the
-  bank, so a later valve that's planned to end just under the rating can pass it if it's left open.
-  None of 1,000 generated boats had such a step. Sheets made to have one went 0.02 bar over with
-  ordinary sizes, and 7 bar over where a 10 L bank had first fed a 1,000 L cylinder. Closing at the
-  reading is always safe. Should such a step say STOP too, though it doesn't make a cylinder full?
+None.
 
 ## Rules that must always hold
 
 1. No step takes a cylinder above its rated pressure, on deck or later in the sea.
-2. Gas only moves from higher pressure to lower.
-3. A cylinder that's marked overdue for testing is never filled.
+2. Through a valve, gas only moves from higher pressure to lower.
+3. A cylinder that's marked overdue for testing is never filled. In a day, one that's marked anywhere
+   is filled nowhere.
 4. Every other cylinder appears exactly once in the summary, as full or short. The summary has each
    cylinder and bank as the steps leave it.
 5. The plan never counts on gas that isn't there: each step starts from what the steps before it
@@ -24,17 +19,22 @@
    above", however warm or cool the banks are. So every step names a reading to close at, and the
    page never says to wait for equal pressures.
 8. With the banks at the filling temperature, a step that doesn't say STOP is still safe if its
-   valve is left open. This assumes that the step starts as planned: see the open question.
+   valve is left open. This assumes that the step starts as planned, so no step says STOP just to
+   allow for air that a rounded reading left in its bank.
+9. No charge takes a bank above its rating, or counts on more air than the compressor delivers in the
+   time shown. That time is never more than the sheet allows.
+10. Each round of a day keeps rules 1 to 8, and starts from exactly the air that the rounds and
+    charges before it left in the banks.
 
 ## Other rules that a user would notice
 
 - The gas is dry air, the atmosphere is 1 bar, and the hoses hold nothing.
 - The crew doesn't enter the banks' temperature. The plan takes banks and cylinders to be at the
   filling temperature, from the first reading to the last step.
-- Gas goes only from a bank to a cylinder, with one valve open at a time.
+- In a round, gas goes only from a bank to a cylinder, with one valve open at a time.
 - A cylinder is full once it has all that it may safely be given, though it then cools to less. If
   the sea is warmer than the filling, that's the lower pressure that warms to its rating.
-- The compressor time covers topping up the short cylinders, and not the banks.
+- A round's compressor time covers topping up the short cylinders, and not the banks.
 - One cylinder is finished before the next, which is worth more than the rare extra full one that
   more changes of hose would bring. Only air that's left at the end may go to an earlier cylinder.
 - The best plan fills the most cylinders, then leaves the least for the compressor, and then has the
@@ -47,7 +47,8 @@
   that cools can read just under 0. Free air is measured at 20 °C and 1.01325 bar.
 - A cylinder that arrives above its safe pressure is left alone, listed as full, and warned about.
 - A sheet with any word that isn't understood gets no plan, and nor does one that names a bank or a
-  cylinder twice, whatever the case of its letters or any invisible characters in it.
+  round twice, or a cylinder twice in one round, whatever the case of its letters or any invisible
+  characters in it.
 - Names that look different, such as 7, 07 and #7, are different cylinders.
 - A sheet needs no end line.
 - A name needs a visible character, and can't have a control character.
@@ -55,3 +56,25 @@
   could hide a cylinder.
 - A sheet may have pressures from 0 to 500 bar, ratings from 1 to 500 bar, temperatures from -20 to
   80 °C, sizes from 0.1 to 100,000 L, and a compressor of 1 to 100,000 L/min.
+- A bank may be rated, from 1 to 500 bar. A sheet with a `round` or `charge` line is a day, and has
+  to rate every bank. On any other sheet a bank's rating changes nothing, and brings no warning.
+- Rounds and charges happen in the sheet's order. Banks and settings hold all day, wherever they
+  stand.
+- A round has the cylinders before the next `round` or `charge`, and needs at least one. Every
+  cylinder of a day has to be in a round. A day may have charges and no round.
+- A cylinder has the same size and rating in every round, and starts each at the pressure on that
+  round's line. Its name is matched as above, and printed as that line spells it.
+- Each round is planned with no thought for later rounds.
+- A charge takes one bank at a time, at the filling temperature. The highest reading goes first, and
+  ties go in the sheet's order. A warmer sea doesn't lower a bank's stop.
+- Each bank is charged to its rating. The first that can't be goes to the highest reading that the
+  time allows, and the charge ends there, even if that bank's reading wouldn't rise. A bank whose
+  reading wouldn't rise is left out.
+- A charge's heading has the time that its lines take, rounded up.
+- A charge is given whole minutes, from 1 to 1440, or is `as needed`, which has no limit. A round has
+  to follow `as needed` before any other charge or the end.
+- `as needed` takes the fewest whole minutes, perhaps none, after which the next round fills as many
+  cylinders as with every bank at its rating. It's enough that one minute less would fill fewer.
+- A bank that starts above its rating still gives air, and is warned about as the day opens.
+- The day's counts, charging time and topping-up time add up the figures printed above them, so a
+  cylinder counts once for each round. The time to refill the banks is rounded up once.

@@ -434,7 +434,7 @@ test "on ordinary boats, a valve without a STOP may be left open after others cl
   }
 }
 
-// This records the open question in NOTES.md, and should change with its answer.
+// The owner has settled that "safe if left open" assumes that a step starts as planned.
 test "air that a rounded reading leaves in a bank can carry a later open valve past the rating" {
   station = station_of([
     "bank A 50 L 230 bar",
