@@ -7,7 +7,7 @@ pub type Gauge = Bar where 0 <= it <= 500
 pub type Rating = Bar where 1 <= it <= 500
 pub type LitersPerMinute = Liters where 1 <= it <= 100_000
 
-pub data Bank { name: Text, volume: Volume, pressure: Gauge }
+pub data Bank { name: Text, volume: Volume, pressure: Gauge, rated: Rating? = none }
 pub data Cylinder { name: Text, volume: Volume, pressure: Gauge, rated: Rating, is_overdue: Bool }
 
 pub data Boat {

@@ -188,6 +188,39 @@ test "with no steps, the page doesn't say how to close a valve" with scenarios {
   expect_page(input, page)
 }
 
+test "on a single sheet, a bank's rating changes nothing" with scenarios {
+  input = """
+    filling 35 C
+    sea 26 C
+    compressor 250 L/min
+    bank A 50 L 300 bar rated 300 bar
+    bank B 50 L 40 bar
+    cylinder 1 12 L 50 bar rated 232 bar
+    """
+
+  page = """
+    VALVE CHECKLIST, at 35.0 C
+    Close each valve when the cylinder reads the pressure shown, or sooner if the air stops flowing.
+    Connect cylinder 1, at 50.0 bar. Never go above 232.0 bar.
+      [ ]  1.  Open bank A  STOP and close at 232.0 bar  (bank 300.0 -> 244.7)
+
+    SUMMARY, in bar
+    Cylinder  Status  Rated  At 35.0 C  In the sea at 26.0 C  Top up to
+    1         full    232.0      232.0                 222.3
+
+    Bank  Before  After
+    A      300.0  244.7
+    B       40.0   40.0
+
+    1 full, 0 short.
+    Compressor time remaining: none.
+
+    """
+
+  expect_page(input, page)
+  expect_page(input.replace("rated 300 bar", "rated 200 bar"), page)
+}
+
 test "with no banks, it's all left to the compressor" with scenarios {
   with_tool(() => {
     page = run_command("", input: settings + "cylinder 1 12 L 0 bar rated 300 bar").stdout

@@ -13,7 +13,7 @@ table Keyword | form: Str {
   filling     | "filling 35 C"
   sea         | "sea 26 C"
   compressor  | "compressor 250 L/min"
-  bank        | "bank NAME 50 L 300 bar"
+  bank        | "bank NAME 50 L 300 bar [rated 300 bar]"
   cylinder    | "cylinder NAME 12 L 50 bar rated 232 bar [overdue]"
 }
 
@@ -61,6 +61,12 @@ fn Sheet.add_line(edit self, line: Str) {
     (:compressor, [rate, "l/min"]) => @compressor = compressor_rate(rate)
     (:bank, [_, liters, "l", bar, "bar"]) =>
       @banks.push(Bank { name: name(words[1]), volume: volume(liters), pressure: gauge(bar) })
+    (:bank, [_, liters, "l", bar, "bar", "rated", rated, "bar"]) => @banks.push(Bank {
+      name: name(words[1]),
+      volume: volume(liters),
+      pressure: gauge(bar),
+      rated: rating(rated),
+    })
     (:cylinder, [_, liters, "l", bar, "bar", "rated", rated, "bar"])
       | (:cylinder, [_, liters, "l", bar, "bar", "rated", rated, "bar", "overdue"]) =>
         @cylinders.push(Cylinder {

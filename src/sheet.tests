@@ -35,7 +35,8 @@ test "any sheet that's written out reads back the same" (boat: Boat) {
   var text = "filling {boat.filling} C\nsea {boat.sea} C\ncompressor {boat.compressor} L/min\n"
   for at, edit bank in named.banks {
     bank.name = "B{at}"
-    text += "bank {bank.name} {bank.volume} L {bank.pressure} bar\n"
+    rated = if bank.rated is some(bar) { "rated {bar} bar" } else { "" }
+    text += "bank {bank.name} {bank.volume} L {bank.pressure} bar {rated}\n"
   }
 
   for at, edit it in named.cylinders {
@@ -148,7 +149,7 @@ test "a wrong word, unit or number is refused" {
   expect refusal("tank 1")
     == `line 4: expected filling, sea, compressor, bank or cylinder, but found "tank"`
   expect refusal("bank A 50 L 3000 psi")
-    == `line 4: expected a line such as "bank NAME 50 L 300 bar"`
+    == `line 4: expected a line such as "bank NAME 50 L 300 bar [rated 300 bar]"`
   expect refusal("bank A 11.15 L 300 bar")
     == `line 4: expected a number with at most one decimal place, but found "11.15"`
   expect refusal("bank A\u{1b} 50 L 300 bar")
@@ -161,6 +162,12 @@ test "a wrong word, unit or number is refused" {
   expect refusal("filling 95 C") == "line 4: a temperature has to be from -20 to 80 C"
   expect refusal("compressor 0 L/min")
     == "line 4: the compressor's rate has to be from 1 to 100000 L/min"
+}
+
+test "a bank's rating is from 1 to 500 bar" {
+  expect refusal("bank A 50 L 9 bar rated {each("1", "500")} bar") == "accepted"
+  expect refusal("bank A 50 L 9 bar rated {each("0.9", "500.1")} bar")
+    == "line 4: a rated pressure has to be from 1 to 500 bar"
 }
 
 test "a thousands point or a stray e doesn't make a number another one" {
