@@ -37,8 +37,7 @@ pub spec fn keeps_the_rules(station: Station, step: Step) -> Bool {
 }
 
 pub spec fn bank_after(station: Station, steps: [Step], bank: Size) -> Density {
-  last =
-    steps.last() else return station.filling.density(station.boat.banks.get(bank)?.pressure else 0)
+  last = steps.last() else return station.banks.get(bank) else 0
   if last.connection.bank == bank {
     last.bank.after
   } else {
@@ -92,7 +91,8 @@ spec fn is_spent(
 }
 
 spec fn air_at_start(station: Station) -> Int {
-  station.boat.banks.sum(it => it.volume.units * station.filling.density(it.pressure))
+  range_list(0, station.banks.size)
+      .sum(at => station.boat.banks[at].volume.units * station.banks[at])
     + station.boat.cylinders.sum(it => it.volume.units * station.filling.density(it.pressure))
 }
 

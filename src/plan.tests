@@ -53,3 +53,14 @@ test "the smallest gap shows on a gauge" {
       <= smallest_gap
   }
 }
+
+test "a later plan starts from exactly the air that's left, and not from its reading" {
+  morning = two_banks()
+  first = carry_out(morning, [Connection { bank: 0, cylinder: 0 }])
+  noon = morning.later(first.banks.map(it => it.density), morning.boat.cylinders[2..])
+  second = carry_out(noon, [Connection { bank: 0, cylinder: 0 }])
+
+  both =
+    carry_out(morning, [Connection { bank: 0, cylinder: 0 }, Connection { bank: 0, cylinder: 2 }])
+  expect second.banks == both.banks and second.cylinders == both.cylinders[2..]
+}

@@ -106,7 +106,7 @@ fn banks_after(station: Station, readings: [Pressure]) -> Text {
   if readings.is_empty() { return "" }
   var cells: List<List<Text>> = [["Bank", "Before", "After"]]
   for at, bank in station.boat.banks {
-    cells.push([bank.name, "{bank.pressure}", "{readings[at]}"])
+    cells.push([bank.name, "{station.filling.reading(station.banks[at])}", "{readings[at]}"])
   }
 
   unicode.format_table(cells, [:left, :right, :right])

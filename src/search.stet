@@ -33,7 +33,7 @@ fn cascade(station: Station) -> Order {
     cylinders: positions(boat.cylinders.size)
       .filter(at => not boat.cylinders[at].is_overdue and need[at] > 0)
       .sorted_by(at => need[at]),
-    banks: positions(boat.banks.size).sorted_by(at => boat.banks[at].pressure),
+    banks: positions(boat.banks.size).sorted_by(at => station.banks[at]),
   }
 }
 
@@ -74,7 +74,7 @@ fn cost(station: Station, order: Order, stage: Stage) -> Cost {
 fn least_missing(station: Station, rows: [Row]) -> Int {
   var least = Int.max_value()
   for row in rows {
-    can_be_filled = station.boat.banks.any(bank => bank.pressure > station.stops[row.cylinder])
+    can_be_filled = station.banks.any(density => density > station.full_density(row.cylinder))
     if row.status is :short and can_be_filled { least = min(least, row.missing) }
   }
 

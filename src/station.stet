@@ -1,15 +1,18 @@
 // The boat's sheet in terms of air: what each vessel starts with, and where each fill has to stop.
-import ./boat { Boat, Rating }
+import ./boat { Boat, Cylinder, Rating }
 import ./gas { Density, Isotherm, Pressure }
 import ./valve { Vessel }
 
+// The tables are slow to work out, so all the rounds of a day share them.
 pub type Station {
   pub readonly boat: Boat,
-  pub readonly filling: Isotherm,
-  pub readonly sea: Isotherm,
+  pub readonly filling: Frozen<Isotherm>,
+  pub readonly sea: Frozen<Isotherm>,
+  pub readonly banks: List<Density>,   // The air that's in each now, which the sheet may not have.
   pub readonly stops: List<Pressure>,  // For each cylinder, the reading at which it's full.
 }
-  claim @filling == Isotherm(@boat.filling) and @sea == Isotherm(@boat.sea)
+  claim @filling.value == Isotherm(@boat.filling) and @sea.value == Isotherm(@boat.sea)
+  claim @banks.size == @boat.banks.size
   claim @stops.size == @boat.cylinders.size
   claim every at, cylinder in @boat.cylinders {
     every pressure: Pressure {
@@ -36,18 +39,30 @@ fn stop_pressure(filling: Isotherm, sea: Isotherm, rated: Rating) -> Pressure {
 
 pub fn Station.new(take boat: Boat) -> Station {
   claim result.boat == old boat
+  claim every at, bank in result.boat.banks {
+    result.banks[at] == result.filling.density(bank.pressure)
+  }
 
-  filling = Isotherm(boat.filling)
-  sea = Isotherm(boat.sea)
+  filling = Frozen.of(Isotherm(boat.filling))
+  sea = Frozen.of(Isotherm(boat.sea))
+  banks = boat.banks.map(bank => filling.density(bank.pressure))
   stops = boat.cylinders.map(cylinder => stop_pressure(filling, sea, cylinder.rated))
-  Station { boat, filling, sea, stops }
+  Station { boat, filling, sea, banks, stops }
+}
+
+// The same boat later in the day, with this air in its banks and these cylinders to fill.
+pub fn Station.later(self, banks: [Density], cylinders: [Cylinder]) -> Station {
+  require banks.size == @boat.banks.size
+  claim result.boat == Boat { ..@boat, cylinders } and result.banks == banks
+
+  stops = cylinders.map(cylinder => stop_pressure(@filling, @sea, cylinder.rated))
+  Station { boat: Boat { ..@boat, cylinders }, filling: @filling, sea: @sea, banks, stops }
 }
 
 pub fn Station.full_density(self, cylinder: Size) -> Density { @filling.density(@stops[cylinder]) }
 
 pub fn Station.bank_at_start(self, at: Size) -> Vessel {
-  bank = @boat.banks[at]
-  Vessel { volume: bank.volume, density: @filling.density(bank.pressure) }
+  Vessel { volume: @boat.banks[at].volume, density: @banks[at] }
 }
 
 pub fn Station.cylinder_at_start(self, at: Size) -> Vessel {
