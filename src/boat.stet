@@ -1,4 +1,5 @@
-// What the crew enters: the banks, the cylinders, the temperatures and the compressor.
+// What the crew enters: the banks, the cylinders, the temperatures and the compressor, and
+// for a whole day, what happens in it.
 import ./gas { Bar, Liters, Temperature }
 import ./valve { Volume }
 
@@ -17,3 +18,11 @@ pub data Boat {
   banks: List<Bank>,
   cylinders: List<Cylinder>,
 }
+
+// A cylinder as one round's line has it. Lines for the same cylinder have the same key.
+pub data Listing { key: Text, cylinder: Cylinder }
+pub data Round { name: Text, listings: List<Listing> }
+pub type Event = round(Round)
+
+// The boat has no cylinders of its own, since they're all in rounds. Every bank is rated.
+pub data Day { boat: Boat, events: List<Event> }

@@ -1,11 +1,22 @@
 import random
+import ./boat { Boat, Day }
 import ./sheet
 import ./station { Station }
 
 pub const settings = "filling 35 C\nsea 26 C\ncompressor 250 L/min\n"
 
+pub fn read_boat(text: Str) -> Boat {
+  :single(boat) = sheet.read(text) else panic("this sheet isn't meant to be a day")
+  boat
+}
+
+pub fn read_day(text: Str) -> Day {
+  :day(day) = sheet.read(text) else panic("this sheet is meant to be a day")
+  day
+}
+
 // A station with the usual settings, and these lines for its banks and cylinders.
-pub fn station_of(lines: [Str]) -> Station { Station(sheet.read(settings + lines.join("\n"))) }
+pub fn station_of(lines: [Str]) -> Station { Station(read_boat(settings + lines.join("\n"))) }
 
 // A station such as a real boat might have, with mixed sizes and ratings, and often too little air.
 pub fn random_station(seed: Int, bank_count: Size, cylinder_count: Size) -> Station {
@@ -24,7 +35,7 @@ pub fn random_station(seed: Int, bank_count: Size, cylinder_count: Size) -> Stat
     text += "cylinder C{at} {liters} L {rng.below(130)} bar rated {rated} bar {mark}\n"
   }
 
-  Station(sheet.read(text))
+  Station(read_boat(text))
 }
 
 // A boat of a real size, with 4 to 6 banks and 20 to 30 cylinders.

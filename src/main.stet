@@ -1,9 +1,11 @@
 import cli
 import io
 import system
+import ./day_report { day_report }
 import ./report { report }
+import ./schedule { plan_day }
 import ./search { best_plan }
-import ./sheet { SheetError }
+import ./sheet { Job, SheetError }
 import ./station { Station }
 
 // Plans how to fill diving cylinders from storage banks. It reads FILE, or standard input, which
@@ -19,30 +21,37 @@ data Options { file: cli.File? }
 
 Options is cli.Cli { file as "FILE" }
 
-fn read_station(file: cli.File?) -> Station {
+fn read_job(file: cli.File?) -> Job {
   bytes = io.reader_or_stdin(file?.path()).read_all()
   text = bytes.utf8() else fail SheetError { message: "the sheet isn't UTF-8 text" }
-  Station(sheet.read(text))
+  sheet.read(text)
 }
 
 fn main() -> u8 {
-  // Only `report` requires a safe plan, so nothing else may reach the page.
+  // Only the two reports require a safe plan, so nothing else may reach the page.
   claim never uses Stdout except [io.write_stdout, cli.read, cli.report]  // cli prints the help.
   claim before io.write_stdout(bytes) {
     any report returned page { bytes == page.bytes }
+      or any day_report returned page { bytes == page.bytes }
   }
 
   options = cli.read<Options>("cascade") catch e { return cli.report(e) }
-  station = read_station(options.file) catch e {
+  job = read_job(options.file) catch e {
     return match e {
       SheetError(error) => io.report(1, "cascade: {system.unquoted_line(error.message)}")
       io.Error(error) => io.report(2, "cascade: {error}")
     }
   }
 
-  io.write_stdout(report(station, best_plan(station))) catch e {
-    return io.report(3, "cascade: the plan is incomplete: {e}")
+  text = match job {
+    :single(boat) => {
+      station = Station(boat)
+      report(station, best_plan(station))
+    }
+    :day(day) => day_report(day, plan_day(day))
   }
+
+  io.write_stdout(text) catch e { return io.report(3, "cascade: the plan is incomplete: {e}") }
 
   0
 }

@@ -272,3 +272,46 @@ test "a sheet that isn't UTF-8 gets no plan" with scenarios {
       == CommandResult { exit_code: 1, stderr: "cascade: the sheet isn't UTF-8 text\n" }
   })
 }
+
+test "each round of a day has a page of its own, and a mark in a later one counts" with scenarios {
+  input = """
+    bank A 50 L 310 bar rated 300 bar
+    bank B 1 L 1 bar rated 1 bar
+    round first
+    cylinder Red 12 L 50 bar rated 232 bar
+    cylinder Blue 12 L 40 bar rated 232 bar
+    round second
+    cylinder RED 12 L 50 bar rated 232 bar overdue
+    cylinder Blue 12 L 70 bar rated 232 bar
+    """
+
+  with_tool(() => {
+    page = run_command("", input: settings + input).stdout
+    expect page.starts_with(
+      "WARNING: bank A is already above its rated 300.0 bar.\n\nROUND first\n\nDO NOT FILL cylinder Red:"
+    )
+    expect page.contains("none.\n\nROUND second\n\nDO NOT FILL cylinder RED:")
+    expect page.contains("(bank 310.0 -> 250.3)") and page.contains("(bank 250.3 -> 211.0)")
+    expect page.count("Connect cylinder") == 2 and page.count("Connect cylinder Blue") == 2
+  })
+}
+
+test "a cylinder whose rating changes between rounds gets no plan" with scenarios {
+  input = """
+    filling 35 C
+    sea 26 C
+    compressor 250 L/min
+    bank A 50 L 300 bar rated 300 bar
+    round morning
+    cylinder Red 12 L 50 bar rated 200 bar
+    round noon
+    cylinder red 12 L 50 bar rated 232 bar
+    """
+
+  with_tool(() => {
+    expect run_command("", input: input) == CommandResult {
+      exit_code: 1,
+      stderr: "cascade: line 8: cylinder red has another size or rating on line 6\n",
+    }
+  })
+}

@@ -6,9 +6,8 @@
 import ./air { Air }
 import ./boat { Boat, Cylinder }
 import ./gas { Bar, Liters, Temperature }
-import ./helpers { random_station, station_of }
+import ./helpers { random_station, read_boat, station_of }
 import ./search { best_plan }
-import ./sheet
 
 type Tank { liters: F64, moles: F64 }
 
@@ -268,7 +267,7 @@ test "the same holds on a boat of a real size" {
 test "the warnings are right on each side of the stop, whether or not a cylinder is overdue" {
   filling = each("18", "25.9", "26", "26.1")
   pressure = each("222.8", "222.9", "223", "231.9", "232", "232.1")
-  station = Station(sheet.read("""
+  station = Station(read_boat("""
     filling {filling} C
     sea 26 C
     compressor 2.5 L/min

@@ -7,7 +7,7 @@ import ./summary { Row, compressor_minutes, summarize, total_missing }
 
 // Each stage of the search may try this many connections. It's a count and not a time, and the seed
 // is fixed, so that a sheet always gives the same plan.
-const work_per_stage = 20_000_000
+pub const work_per_stage = 20_000_000
 
 // Each cylinder in turn is offered each bank in turn.
 data Order { cylinders: List<Size>, banks: List<Size> }

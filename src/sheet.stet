@@ -1,12 +1,13 @@
-// Reads the crew's sheet, which has a line for each bank, cylinder and setting.
+// Reads the crew's sheet, which has a line for each bank, cylinder, setting and event.
 //
 // Nothing on a line is ever skipped, since what's skipped could be a misspelled "overdue". For the
 // same reason, a comment has to have a line to itself.
 import unicode
-import ./boat { Bank, Boat, Cylinder, Gauge, LitersPerMinute, Rating }
+import ./boat { Bank, Boat, Cylinder, Day, Event, Gauge, Listing, LitersPerMinute, Rating, Round }
 import ./gas { Bar, Celsius, Liters, Temperature }
 import ./valve { Volume }
 
+pub type Job = single(Boat) | day(Day)
 pub data SheetError { message: Text }
 
 table Keyword | form: Str {
@@ -15,7 +16,11 @@ table Keyword | form: Str {
   compressor  | "compressor 250 L/min"
   bank        | "bank NAME 50 L 300 bar [rated 300 bar]"
   cylinder    | "cylinder NAME 12 L 50 bar rated 232 bar [overdue]"
+  round       | "round NAME"
 }
+
+// The lines whose order matters in a day.
+type Entry = cylinder(Cylinder) | round(Text)
 
 // What has been read so far.
 type Sheet {
@@ -23,35 +28,88 @@ type Sheet {
   sea: Temperature? = none,
   compressor: LitersPerMinute? = none,
   banks: List<Bank> = [],
-  cylinders: List<Cylinder> = [],
-  listed: Set<(Keyword, Text)> = Set(),
+  first_unrated_line: Int? = none,
+  entries: List<(Int, Entry)> = [],  // Each has its line's number.
+  event_count: Size = 0,
+  listed: Set<(Keyword, Text, Size)> = Set(),
 }
 
-pub fn read(text: Str) -> Boat {
+pub fn read(text: Str) -> Job {
   var sheet = Sheet {}
   for index, line in text.trim_prefix("\u{feff}").lines() {
-    sheet.add_line(line) catch e { fail SheetError { message: "line {index + 1}: {e.message}" } }
+    sheet.add_line(index + 1, line) catch e { fail on_line(index + 1, e.message) }
   }
 
-  Boat {
+  var boat = Boat {
     filling: sheet.filling else fail missing(:filling),
     sea: sheet.sea else fail missing(:sea),
     compressor: sheet.compressor else fail missing(:compressor),
     banks: sheet.banks,
-    cylinders: sheet.cylinders,
+    cylinders: [],
   }
+
+  if sheet.event_count == 0 {
+    for (_, entry) in sheet.entries {
+      if entry is :cylinder(cylinder) { boat.cylinders.push(cylinder) }
+    }
+
+    return :single(boat)
+  }
+
+  if sheet.first_unrated_line is some(line) {
+    fail on_line(line, `in a day, a bank's line has to end with a rating, such as "rated 300 bar"`)
+  }
+
+  :day(Day { boat, events: events_of(sheet.entries) })
+}
+
+fn events_of(entries: [(Int, Entry)]) -> List<Event> {
+  var events = List<Event>(), first_listings = Map<Text, (Int, Cylinder)>()
+  for at, (line, entry) in entries {
+    match entry {
+      :round(title) => {
+        if entries.get(at + 1) is not some((_, :cylinder(_))) {
+          fail on_line(line, "round {title} has no cylinders")
+        }
+
+        events.push(:round(Round { name: title, listings: [] }))
+      }
+      :cylinder(cylinder) => {
+        key = as_seen(cylinder.name)
+        (first_line, first) = first_listings.get_or_insert(key, (line, cylinder))
+        if (cylinder.volume, cylinder.rated) != (first.volume, first.rated) {
+          fail on_line(
+            line,
+            "cylinder {cylinder.name} has another size or rating on line {first_line}",
+          )
+        }
+
+        if edit events.last() is some(:round(round)) {
+          round.listings.push(Listing { key, cylinder })
+        } else {
+          fail on_line(line, "cylinder {cylinder.name} isn't in a round")
+        }
+      }
+    }
+  }
+
+  events
+}
+
+fn on_line(line: Int, message: Str) -> SheetError {
+  SheetError { message: "line {line}: {message}" }
 }
 
 fn missing(keyword: Keyword) -> SheetError {
   SheetError { message: "a line such as \"{keyword.form}\" is missing" }
 }
 
-fn Sheet.add_line(edit self, line: Str) {
+fn Sheet.add_line(edit self, line_number: Int, line: Str) {
   words = unicode.words(line)
   if words.is_empty() { return }
   if words[0].starts_with("#") { return check_comment(line) }
   keyword = Keyword.from_name(words[0].lower_ascii()) else fail SheetError {
-    message: "expected filling, sea, compressor, bank or cylinder, but found \"{words[0]}\"",
+    message: "expected filling, sea, compressor, bank, cylinder or round, but found \"{words[0]}\"",
   }
 
   lowered = words[1..].map(word => word.lower_ascii())
@@ -59,8 +117,10 @@ fn Sheet.add_line(edit self, line: Str) {
     (:filling, [degrees, "c" | "°c"]) => @filling = temperature(degrees)
     (:sea, [degrees, "c" | "°c"]) => @sea = temperature(degrees)
     (:compressor, [rate, "l/min"]) => @compressor = compressor_rate(rate)
-    (:bank, [_, liters, "l", bar, "bar"]) =>
+    (:bank, [_, liters, "l", bar, "bar"]) => {
       @banks.push(Bank { name: name(words[1]), volume: volume(liters), pressure: gauge(bar) })
+      if @first_unrated_line is none { @first_unrated_line = line_number }
+    }
     (:bank, [_, liters, "l", bar, "bar", "rated", rated, "bar"]) => @banks.push(Bank {
       name: name(words[1]),
       volume: volume(liters),
@@ -68,18 +128,26 @@ fn Sheet.add_line(edit self, line: Str) {
       rated: rating(rated),
     })
     (:cylinder, [_, liters, "l", bar, "bar", "rated", rated, "bar"])
-      | (:cylinder, [_, liters, "l", bar, "bar", "rated", rated, "bar", "overdue"]) =>
-        @cylinders.push(Cylinder {
+      | (:cylinder, [_, liters, "l", bar, "bar", "rated", rated, "bar", "overdue"]) => @add_entry(
+        line_number,
+        :cylinder(Cylinder {
           name: name(words[1]),
           volume: volume(liters),
           pressure: gauge(bar),
           rated: rating(rated),
           is_overdue: is_overdue(words[1], is_marked: lowered.last() == "overdue"),
-        })
+        }),
+      )
+    (:round, [_]) => @add_entry(line_number, :round(name(words[1])))
     else => fail SheetError { message: "expected a line such as \"{keyword.form}\"" }
   }
 
-  @list_once(keyword, if keyword is :bank | :cylinder { words[1] } else { "" })
+  @list_once(keyword, if keyword is :bank | :cylinder | :round { words[1] } else { "" })
+}
+
+fn Sheet.add_entry(edit self, line_number: Int, take entry: Entry) {
+  if entry is not :cylinder(_) { @event_count += 1 }
+  @entries.push((line_number, entry))
 }
 
 // Only LF ends a line here, but an editor may break at these too. What follows one would look like
@@ -90,9 +158,10 @@ fn check_comment(line: Str) {
   }
 }
 
-// A cylinder that's listed twice could be marked overdue on just one of its lines.
+// A cylinder that's listed twice could be marked overdue on just one of its lines. In a day, it may
+// be listed again after each event.
 fn Sheet.list_once(edit self, keyword: Keyword, name: Str) {
-  key = (keyword, as_seen(name))
+  key = (keyword, as_seen(name), if keyword is :cylinder { @event_count } else { 0 })
   if @listed.has(key) {
     subject = "{keyword.name} {name}"
     fail SheetError { message: "{subject.trim()} is listed twice" }

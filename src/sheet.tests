@@ -1,3 +1,5 @@
+import ./helpers { read_boat, read_day }
+
 const settings = "filling 35 C\nsea 26 C\ncompressor 250 L/min\n"
 
 // Returns the message for a sheet that has these lines after its three settings.
@@ -18,7 +20,7 @@ test "reads a sheet, in any case and order, with comments and Windows line ends"
     "compressor 250 L/min",
   ]
 
-  expect read(lines.join("\r\n")) == Boat {
+  expect read_boat(lines.join("\r\n")) == Boat {
     filling: -3,
     sea: 26.5,
     compressor: 250,
@@ -45,7 +47,7 @@ test "any sheet that's written out reads back the same" (boat: Boat) {
     text += "cylinder {it.name} {it.volume} L {it.pressure} bar rated {it.rated} bar {mark}\n"
   }
 
-  expect read(text) == named
+  expect read_boat(text) == named
 }
 
 test "a mark that might mean overdue is never passed over" {
@@ -64,13 +66,16 @@ test "a cylinder with overdue anywhere on its line is never one that may be fill
   word = each("overdue", "OverDue", "over\u{ad}due")
   (before, after) = each(("", ""), (" ", " "), (" ", ""), ("", " "), ("-", ""), ("(", ")"))
   for at in 0..=line.size {
-    boat = read(settings + "{line[..at]}{before}{word}{after}{line[at..]}") catch _ { continue }
+    boat = read_boat(settings + "{line[..at]}{before}{word}{after}{line[at..]}") catch _ {
+      continue
+    }
+
     expect boat.cylinders.map(it => it.is_overdue) == [true]
   }
 }
 
 test "a name may say overdue if its line does too" {
-  boat = read(settings + "cylinder 7(overdue) 12 L 50 bar rated 232 bar overdue")
+  boat = read_boat(settings + "cylinder 7(overdue) 12 L 50 bar rated 232 bar overdue")
   expect boat.cylinders.map(it => (it.name, it.is_overdue)) == [("7(overdue)", true)]
 }
 
@@ -134,7 +139,7 @@ test "names that look different are different" {
 }
 
 test "marking one spelling of a number overdue doesn't mark another" {
-  boat = read(
+  boat = read_boat(
     settings + """
       cylinder 7 12 L 50 bar rated 232 bar overdue
       cylinder 07 12 L 50 bar rated 232 bar
@@ -147,7 +152,7 @@ test "marking one spelling of a number overdue doesn't mark another" {
 
 test "a wrong word, unit or number is refused" {
   expect refusal("tank 1")
-    == `line 4: expected filling, sea, compressor, bank or cylinder, but found "tank"`
+    == `line 4: expected filling, sea, compressor, bank, cylinder or round, but found "tank"`
   expect refusal("bank A 50 L 3000 psi")
     == `line 4: expected a line such as "bank NAME 50 L 300 bar [rated 300 bar]"`
   expect refusal("bank A 11.15 L 300 bar")
@@ -198,7 +203,7 @@ test "each number on a sheet is read as it's written, or else refused" {
   for word in spellings(each(1..=5)) {
     written = tenths_in(word)
     text = parts[..place + 1].join("1") + word + parts[place + 1..].join("1")
-    boat = read(text) catch _ {
+    boat = read_boat(text) catch _ {
       expect written is not some(10..=800)  // From 1 to 80 is in range for all of them.
       continue
     }
@@ -232,4 +237,69 @@ test "a comment can't hide a line that an editor would show below it" {
   expect refusal("# aft deck{line_break}cylinder 1 12 L 50 bar rated 232 bar")
     == "line 4: a comment has an unusual line break in it"
   expect refusal("{line_break}#\taft deck \u{200f}مريم{line_break}") == "accepted"
+}
+
+const tank = "12 L 50 bar rated 232 bar"
+
+test "a round has the cylinders below it, and banks and settings may stand anywhere" {
+  day = read_day("""
+    sea 26 C
+    ROUND Dawn
+    bank A 50 L 180 bar rated 300 bar
+    cylinder Red 12 L 50 bar rated 232 bar
+    filling 35 C
+    cylinder 2 15 L 20 bar rated 200 bar
+    round A
+    cylinder RED 12.0 L 60 bar rated 232 bar overdue
+    compressor 250 L/min
+    """)
+
+  red = Cylinder { name: "Red", volume: 12, pressure: 50, rated: 232, is_overdue: false }
+  two = Cylinder { name: "2", volume: 15, pressure: 20, rated: 200, is_overdue: false }
+  later = Cylinder { ..red, name: "RED", pressure: 60, is_overdue: true }
+  expect day.boat == read_boat(settings + "bank A 50 L 180 bar rated 300 bar")
+  expect day.events == [
+    :round(Round {
+      name: "Dawn",
+      listings: [Listing { key: "red", cylinder: red }, Listing { key: "2", cylinder: two }],
+    }),
+    :round(Round { name: "A", listings: [Listing { key: "red", cylinder: later }] }),
+  ]
+}
+
+test "a day has to rate every bank" {
+  wanted = `in a day, a bank's line has to end with a rating, such as "rated 300 bar"`
+  expect refusal("bank A 5 L 9 bar\nbank B 5 L 9 bar\nround a\ncylinder 1 {tank}")
+    == "line 4: {wanted}"
+  expect refusal("round a\ncylinder 1 {tank}\nbank A 5 L 9 bar") == "line 6: {wanted}"
+}
+
+test "a round needs a cylinder, and a day's cylinder needs a round" {
+  expect refusal("round a") == "line 4: round a has no cylinders"
+  expect refusal("round a\nround b\ncylinder 1 {tank}") == "line 4: round a has no cylinders"
+  expect refusal("cylinder 1 {tank}\nround a\ncylinder 1 {tank}")
+    == "line 4: cylinder 1 isn't in a round"
+}
+
+test "rounds are named as banks are" {
+  twin = each("a", "A", "a\u{200b}")
+  expect refusal("round a\ncylinder 1 {tank}\nround {twin}\ncylinder 2 {tank}")
+    == "line 6: round {twin} is listed twice"
+  expect refusal("round \u{200b}") == "line 4: a name has to have a visible character in it"
+  expect refusal(each("round", "round first dive"))
+    == `line 4: expected a line such as "round NAME"`
+}
+
+test "a cylinder is listed once in a round, and always with the same size and rating" {
+  morning = "round a\ncylinder Red {tank}\n"
+  expect refusal(morning + "cylinder red {tank}") == "line 6: cylinder red is listed twice"
+  other = each("12.1 L 50 bar rated 232 bar", "12 L 50 bar rated 231.9 bar")
+  expect refusal(morning + "round b\ncylinder red {other}")
+    == "line 7: cylinder red has another size or rating on line 5"
+}
+
+test "a bank or a setting can't be listed again in a later round" {
+  bank = "bank A 5 L 9 bar rated 9 bar"
+  expect refusal("{bank}\nround a\ncylinder 1 {tank}\n{bank}") == "line 7: bank A is listed twice"
+  expect refusal("round a\ncylinder 1 {tank}\nsea 20 C") == "line 6: sea is listed twice"
 }

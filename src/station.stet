@@ -56,7 +56,7 @@ pub fn Station.later(self, banks: [Density], cylinders: [Cylinder]) -> Station {
   claim result.boat == Boat { ..@boat, cylinders } and result.banks == banks
 
   stops = cylinders.map(cylinder => stop_pressure(@filling, @sea, cylinder.rated))
-  Station { boat: Boat { ..@boat, cylinders }, filling: @filling, sea: @sea, banks, stops }
+  Station { boat: Boat { ..copy @boat, cylinders }, filling: @filling, sea: @sea, banks, stops }
 }
 
 pub fn Station.full_density(self, cylinder: Size) -> Density { @filling.density(@stops[cylinder]) }
