@@ -7,6 +7,7 @@ import ./valve { Volume }
 pub type Gauge = Bar where 0 <= it <= 500
 pub type Rating = Bar where 1 <= it <= 500
 pub type LitersPerMinute = Liters where 1 <= it <= 100_000
+pub type Minutes = Int where 1 <= it <= 1440
 
 pub data Bank { name: Text, volume: Volume, pressure: Gauge, rated: Rating? = none }
 pub data Cylinder { name: Text, volume: Volume, pressure: Gauge, rated: Rating, is_overdue: Bool }
@@ -19,10 +20,14 @@ pub data Boat {
   cylinders: List<Cylinder>,
 }
 
+pub fn Bank.rating(self) -> Rating {
+  @rated else panic("only a day charges banks, and it rates them all")
+}
+
 // A cylinder as one round's line has it. Lines for the same cylinder have the same key.
 pub data Listing { key: Text, cylinder: Cylinder }
 pub data Round { name: Text, listings: List<Listing> }
-pub type Event = round(Round)
+pub type Event = round(Round) | charge(Minutes)
 
 // The boat has no cylinders of its own, since they're all in rounds. Every bank is rated.
 pub data Day { boat: Boat, events: List<Event> }

@@ -1,6 +1,8 @@
 // The page for a whole day.
+import unicode
 import ./boat { Day }
-import ./report { report }
+import ./charge { Charge }
+import ./report { duration, report }
 import ./schedule { Schedule }
 
 pub fn day_report(day: Day, schedule: Schedule) -> Text {
@@ -8,6 +10,7 @@ pub fn day_report(day: Day, schedule: Schedule) -> Text {
   for stage in schedule.stages {
     sections.push(match stage {
       :round(name, station, plan) => "ROUND {name}\n\n" + report(station, plan)
+      :charge(charge) => charge_list(day, charge)
     })
   }
 
@@ -22,5 +25,20 @@ fn warnings(day: Day) -> Text {
     }
   }
 
+  text
+}
+
+fn charge_list(day: Day, charge: Charge) -> Text {
+  if charge.boosts.is_empty() { return "CHARGE THE BANKS\nThere's nothing to charge.\n" }
+
+  cells: List<List<Text>> = charge.boosts.map(it => [
+    "[ ]",
+    "Charge bank {day.boat.banks[it.bank].name}",
+    "from {it.from} bar",
+    "STOP at {it.to} bar",
+  ])
+
+  var text = "CHARGE THE BANKS, {duration(charge.minutes)}\n"
+  for line in unicode.format_table(cells, []).lines() { text += "  {line}\n" }
   text
 }

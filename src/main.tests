@@ -315,3 +315,45 @@ test "a cylinder whose rating changes between rounds gets no plan" with scenario
     }
   })
 }
+
+test "a day of charges takes the highest reading first, and shows only the time it needs"
+    with scenarios {
+  input = """
+    filling 35 C
+    sea 26 C
+    compressor 100 L/min
+    bank A 50 L 80 bar rated 200 bar
+    bank Big 80 L 120 bar rated 300 bar
+    bank C 50 L 120 bar rated 250 bar
+    bank D 50 L 300 bar rated 300 bar
+    charge 200 min
+    charge 600 min
+    charge 5 min
+    """
+
+  page = """
+    CHARGE THE BANKS, 3 h 20 min
+      [ ]  Charge bank Big  from 120.0 bar  STOP at 300.0 bar
+      [ ]  Charge bank C    from 120.0 bar  STOP at 250.0 bar
+      [ ]  Charge bank A    from 80.0 bar   STOP at 156.3 bar
+
+    CHARGE THE BANKS, 19 min
+      [ ]  Charge bank A  from 156.3 bar  STOP at 200.0 bar
+
+    CHARGE THE BANKS
+    There's nothing to charge.
+
+    """
+
+  expect_page(input, page)
+}
+
+test "a day with a bank that isn't rated gets no plan" with scenarios {
+  with_tool(() => {
+    expect run_command("", input: settings + "charge 30 min\nbank A 50 L 100 bar\n")
+      == CommandResult {
+        exit_code: 1,
+        stderr: "cascade: line 5: in a day, a bank's line has to end with a rating, such as \"rated 300 bar\"\n",
+      }
+  })
+}

@@ -124,7 +124,7 @@ fn totals(station: Station, rows: [Row]) -> Text {
   "{full} full, {rows.size - full} short.\nCompressor time remaining: {time}.\n"
 }
 
-fn duration(minutes: Int) -> Text {
+pub fn duration(minutes: Int) -> Text {
   if minutes < 60 { "{minutes} min" } else { "{minutes / 60} h {minutes % 60} min" }
 }
 

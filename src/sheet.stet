@@ -3,7 +3,9 @@
 // Nothing on a line is ever skipped, since what's skipped could be a misspelled "overdue". For the
 // same reason, a comment has to have a line to itself.
 import unicode
-import ./boat { Bank, Boat, Cylinder, Day, Event, Gauge, Listing, LitersPerMinute, Rating, Round }
+import ./boat {
+  Bank, Boat, Cylinder, Day, Event, Gauge, Listing, LitersPerMinute, Minutes, Rating, Round,
+}
 import ./gas { Bar, Celsius, Liters, Temperature }
 import ./valve { Volume }
 
@@ -17,10 +19,11 @@ table Keyword | form: Str {
   bank        | "bank NAME 50 L 300 bar [rated 300 bar]"
   cylinder    | "cylinder NAME 12 L 50 bar rated 232 bar [overdue]"
   round       | "round NAME"
+  charge      | "charge 45 min"
 }
 
 // The lines whose order matters in a day.
-type Entry = cylinder(Cylinder) | round(Text)
+type Entry = cylinder(Cylinder) | round(Text) | charge(Minutes)
 
 // What has been read so far.
 type Sheet {
@@ -74,6 +77,7 @@ fn events_of(entries: [(Int, Entry)]) -> List<Event> {
 
         events.push(:round(Round { name: title, listings: [] }))
       }
+      :charge(minutes) => events.push(:charge(minutes))
       :cylinder(cylinder) => {
         key = as_seen(cylinder.name)
         (first_line, first) = first_listings.get_or_insert(key, (line, cylinder))
@@ -109,7 +113,7 @@ fn Sheet.add_line(edit self, line_number: Int, line: Str) {
   if words.is_empty() { return }
   if words[0].starts_with("#") { return check_comment(line) }
   keyword = Keyword.from_name(words[0].lower_ascii()) else fail SheetError {
-    message: "expected filling, sea, compressor, bank, cylinder or round, but found \"{words[0]}\"",
+    message: "expected filling, sea, compressor, bank, cylinder, round or charge, but found \"{words[0]}\"",
   }
 
   lowered = words[1..].map(word => word.lower_ascii())
@@ -139,9 +143,11 @@ fn Sheet.add_line(edit self, line_number: Int, line: Str) {
         }),
       )
     (:round, [_]) => @add_entry(line_number, :round(name(words[1])))
+    (:charge, [minutes, "min"]) => @add_entry(line_number, :charge(charge_time(minutes)))
     else => fail SheetError { message: "expected a line such as \"{keyword.form}\"" }
   }
 
+  if keyword is :charge { return }
   @list_once(keyword, if keyword is :bank | :cylinder | :round { words[1] } else { "" })
 }
 
@@ -235,4 +241,12 @@ fn rating(word: Str) -> Rating {
 fn compressor_rate(word: Str) -> LitersPerMinute {
   LitersPerMinute.of(number<Liters>(word))
     else fail SheetError { message: "the compressor's rate has to be from 1 to 100000 L/min" }
+}
+
+type Tenths = Decimal(1)
+
+fn charge_time(word: Str) -> Minutes {
+  tenths = number<Tenths>(word).units
+  if tenths % 10 == 0 and Minutes.of(tenths / 10) is some(minutes) { return minutes }
+  fail SheetError { message: "a charge has to be whole minutes, from 1 to 1440" }
 }

@@ -152,7 +152,7 @@ test "marking one spelling of a number overdue doesn't mark another" {
 
 test "a wrong word, unit or number is refused" {
   expect refusal("tank 1")
-    == `line 4: expected filling, sea, compressor, bank, cylinder or round, but found "tank"`
+    == `line 4: expected filling, sea, compressor, bank, cylinder, round or charge, but found "tank"`
   expect refusal("bank A 50 L 3000 psi")
     == `line 4: expected a line such as "bank NAME 50 L 300 bar [rated 300 bar]"`
   expect refusal("bank A 11.15 L 300 bar")
@@ -302,4 +302,19 @@ test "a bank or a setting can't be listed again in a later round" {
   bank = "bank A 5 L 9 bar rated 9 bar"
   expect refusal("{bank}\nround a\ncylinder 1 {tank}\n{bank}") == "line 7: bank A is listed twice"
   expect refusal("round a\ncylinder 1 {tank}\nsea 20 C") == "line 6: sea is listed twice"
+}
+
+test "a charge takes whole minutes, from 1 to 1440, and makes a sheet a day" {
+  expect read_day(settings + "charge 1 min\nCHARGE 1440 MIN\ncharge 1.0 min").events
+    == [:charge(1), :charge(1440), :charge(1)]
+  expect refusal("charge {each("0", "-5", "1441", "1.5")} min")
+    == "line 4: a charge has to be whole minutes, from 1 to 1440"
+  expect refusal(each("charge", "charge 45", "charge 1 h", "charge 45 min A"))
+    == `line 4: expected a line such as "charge 45 min"`
+}
+
+test "a charge ends a round" {
+  expect refusal("round a\ncharge 5 min\ncylinder 1 {tank}") == "line 4: round a has no cylinders"
+  expect refusal("round a\ncylinder 1 {tank}\ncharge 5 min\ncylinder 2 {tank}")
+    == "line 7: cylinder 2 isn't in a round"
 }

@@ -6,7 +6,7 @@ import ./plan { Plan, bank_after, cylinder_after, ends_as_stepped }
 import ./station { Station, is_within }
 
 // A compressor is rated in liters of free air, at 20 °C and one standard atmosphere.
-const free_air: Density =
+pub const free_air: Density =
   (Air(20.0).density(1.01325, guess: 0.0) * 1e9).to_int() else panic("a density is finite")
 
 pub type Status = full | short
@@ -90,6 +90,11 @@ pub fn compressor_minutes(rows: [Row], rate: LitersPerMinute) -> Int {
   claim result * rate.units * free_air >= rows.sum(row => row.missing)
   claim (result - 1) * rate.units * free_air < rows.sum(row => row.missing)
 
+  minutes_to_deliver(total_missing(rows), rate)
+}
+
+// The air is counted as in `Vessel.amount`, and the time is rounded up.
+pub fn minutes_to_deliver(air: i128, rate: LitersPerMinute) -> Int {
   per_minute = rate.units * free_air
-  Int((total_missing(rows) + per_minute - 1).floor_div(per_minute))
+  Int((air + per_minute - 1).floor_div(per_minute))
 }
