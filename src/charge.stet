@@ -42,3 +42,14 @@ pub fn charge_for(station: Station, allowed: Int) -> Charge {
 
   Charge { boosts, banks, minutes: minutes_to_deliver(used, station.boat.compressor) }
 }
+
+// The fewest whole minutes that bring every bank up to its rating.
+pub fn refill_minutes(station: Station) -> Int {
+  var missing: i128 = 0
+  for at, bank in station.boat.banks {
+    gap = station.filling.density(bank.rating()) - station.banks[at]
+    if gap > 0 { missing += gap * bank.volume.units }
+  }
+
+  minutes_to_deliver(missing, station.boat.compressor)
+}

@@ -39,3 +39,18 @@ test "no time, or no banks, charges nothing" {
   expect charged(["bank A 50 L 100 bar rated 300 bar"], 0) == ([], 0)
   expect charged([], 1440) == ([], 0)
 }
+
+test "the time to refill is rounded up once, and a bank above its rating doesn't shorten it" {
+  low: List<Str> = ["bank A 50 L 299.9 bar rated 300 bar", "bank B 50 L 299.9 bar rated 300 bar"]
+  expect refill_minutes(station_of(low)) == 1
+  expect refill_minutes(station_of(low + ["bank C 50 L 400 bar rated 300 bar"])) == 1
+  expect refill_minutes(station_of(["bank C 50 L 300 bar rated 300 bar"])) == 0
+}
+
+test "the air that the banks lack can be more than an Int holds" {
+  lines = List.filled_by(1000, at => "bank {at} 100000 L 0 bar rated 500 bar")
+  station = station_of([lines.join("\n")])
+  charge = charge_for(station, refill_minutes(station))
+  expect charge.minutes == refill_minutes(station) and charge.minutes > 120_000_000
+  expect charge.boosts.count(it => it.to == 500) == 1000
+}

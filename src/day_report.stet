@@ -1,9 +1,10 @@
 // The page for a whole day.
 import unicode
 import ./boat { Day }
-import ./charge { Charge }
+import ./charge { Charge, refill_minutes }
 import ./report { duration, report }
 import ./schedule { Schedule }
+import ./summary { compressor_minutes, summarize }
 
 pub fn day_report(day: Day, schedule: Schedule) -> Text {
   var sections: List<Text> = [warnings(day)]
@@ -14,6 +15,7 @@ pub fn day_report(day: Day, schedule: Schedule) -> Text {
     })
   }
 
+  sections.push(totals(schedule))
   sections.filter(section => not section.is_empty()).join("\n")
 }
 
@@ -41,4 +43,32 @@ fn charge_list(day: Day, charge: Charge) -> Text {
   var text = "CHARGE THE BANKS, {duration(charge.minutes)}\n"
   for line in unicode.format_table(cells, []).lines() { text += "  {line}\n" }
   text
+}
+
+fn totals(schedule: Schedule) -> Text {
+  var full = 0, short = 0, charging = 0, topping_up = 0
+  for stage in schedule.stages {
+    match stage {
+      :round(_, station, plan) => {
+        rows = summarize(station, plan)
+        full += rows.count(row => row.status is :full)
+        short += rows.count(row => row.status is :short)
+        topping_up += compressor_minutes(rows, station.boat.compressor)
+      }
+      :charge(charge) => charging += charge.minutes
+    }
+  }
+
+  """
+    THE DAY
+    {full} full, {short} short.
+    Charging the banks: {time_or_none(charging)}.
+    Topping up short cylinders: {time_or_none(topping_up)}.
+    Refilling the banks afterwards: {time_or_none(refill_minutes(schedule.evening))}.
+
+    """
+}
+
+fn time_or_none(minutes: Int) -> Text {
+  if minutes == 0 { "none" } else { duration(minutes) }
 }

@@ -343,6 +343,12 @@ test "a day of charges takes the highest reading first, and shows only the time 
     CHARGE THE BANKS
     There's nothing to charge.
 
+    THE DAY
+    0 full, 0 short.
+    Charging the banks: 3 h 39 min.
+    Topping up short cylinders: none.
+    Refilling the banks afterwards: none.
+
     """
 
   expect_page(input, page)
@@ -356,4 +362,74 @@ test "a day with a bank that isn't rated gets no plan" with scenarios {
         stderr: "cascade: line 5: in a day, a bank's line has to end with a rating, such as \"rated 300 bar\"\n",
       }
   })
+}
+
+test "a day has its rounds and charges in order, and ends with their totals" with scenarios {
+  input = """
+    filling 35 C
+    sea 26 C
+    compressor 250 L/min
+    bank low 50 L 150 bar rated 300 bar
+    bank high 50 L 230 bar rated 300 bar
+    round morning
+    cylinder 1 12 L 50 bar rated 200 bar
+    charge 20 min
+    round noon
+    cylinder 1 12 L 200 bar rated 200 bar
+    cylinder 2 15 L 20 bar rated 232 bar
+    """
+
+  page = """
+    ROUND morning
+
+    VALVE CHECKLIST, at 35.0 C
+    Close each valve when the cylinder reads the pressure shown, or sooner if the air stops flowing.
+    Connect cylinder 1, at 50.0 bar. Never go above 200.0 bar.
+      [ ]  1.  Open bank low   close at 129.8 bar           (bank 150.0 -> 129.8)
+      [ ]  2.  Open bank high  STOP and close at 200.0 bar  (bank 230.0 -> 211.3)
+
+    SUMMARY, in bar
+    Cylinder  Status  Rated  At 35.0 C  In the sea at 26.0 C  Top up to
+    1         full    200.0      200.0                 191.8
+
+    Bank  Before  After
+    low    150.0  129.8
+    high   230.0  211.3
+
+    1 full, 0 short.
+    Compressor time remaining: none.
+
+    CHARGE THE BANKS, 20 min
+      [ ]  Charge bank high  from 211.3 bar  STOP at 300.0 bar
+      [ ]  Charge bank low   from 129.8 bar  STOP at 172.3 bar
+
+    ROUND noon
+
+    VALVE CHECKLIST, at 35.0 C
+    Close each valve when the cylinder reads the pressure shown, or sooner if the air stops flowing.
+    Connect cylinder 2, at 20.0 bar. Never go above 232.0 bar.
+      [ ]  1.  Open bank low   close at 135.1 bar           (bank 172.3 -> 135.1)
+      [ ]  2.  Open bank high  STOP and close at 232.0 bar  (bank 300.0 -> 264.4)
+
+    SUMMARY, in bar
+    Cylinder  Status  Rated  At 35.0 C  In the sea at 26.0 C  Top up to
+    1         full    200.0      200.0                 191.8
+    2         full    232.0      232.0                 222.3
+
+    Bank  Before  After
+    low    172.3  135.1
+    high   300.0  264.4
+
+    2 full, 0 short.
+    Compressor time remaining: none.
+
+    THE DAY
+    3 full, 0 short.
+    Charging the banks: 20 min.
+    Topping up short cylinders: none.
+    Refilling the banks afterwards: 31 min.
+
+    """
+
+  expect_page(input, page)
 }
