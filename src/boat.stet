@@ -27,7 +27,8 @@ pub fn Bank.rating(self) -> Rating {
 // A cylinder as one round's line has it. Lines for the same cylinder have the same key.
 pub data Listing { key: Text, cylinder: Cylinder }
 pub data Round { name: Text, listings: List<Listing> }
-pub type Event = round(Round) | charge(Minutes)
+pub type Event = round(Round) | charge(Minutes) | charge_as_needed
 
-// The boat has no cylinders of its own, since they're all in rounds. Every bank is rated.
+// The boat has no cylinders of its own, since they're all in rounds. Every bank is rated, and a
+// round comes straight after each charge as needed.
 pub data Day { boat: Boat, events: List<Event> }

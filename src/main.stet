@@ -17,6 +17,16 @@ import ./station { Station }
 //   bank A 50 L 300 bar
 //   cylinder 1 12 L 50 bar rated 232 bar
 //   cylinder 2 12 L 30 bar rated 232 bar overdue
+//
+// To plan a whole day, rate every bank, and put the cylinders in rounds:
+//
+//   bank A 50 L 180 bar rated 300 bar
+//   charge as needed
+//   round morning
+//   cylinder 1 12 L 50 bar rated 232 bar
+//   charge 45 min
+//   round noon
+//   cylinder 1 12 L 60 bar rated 232 bar
 data Options { file: cli.File? }
 
 Options is cli.Cli { file as "FILE" }

@@ -433,3 +433,195 @@ test "a day has its rounds and charges in order, and ends with their totals" wit
 
   expect_page(input, page)
 }
+
+test "each charge as needed is just enough for the round after it" with scenarios {
+  input = """
+    filling 35 C
+    sea 26 C
+    compressor 250 L/min
+    bank A 50 L 90 bar rated 300 bar
+    charge as needed
+    round morning
+    cylinder 1 12 L 50 bar rated 232 bar
+    charge as needed
+    round noon
+    cylinder 1 12 L 150 bar rated 232 bar
+    cylinder 2 15 L 40 bar rated 200 bar
+    """
+
+  page = """
+    CHARGE THE BANKS, 32 min
+      [ ]  Charge bank A  from 90.0 bar  STOP at 287.8 bar
+
+    ROUND morning
+
+    VALVE CHECKLIST, at 35.0 C
+    Close each valve when the cylinder reads the pressure shown, or sooner if the air stops flowing.
+    Connect cylinder 1, at 50.0 bar. Never go above 232.0 bar.
+      [ ]  1.  Open bank A  STOP and close at 232.0 bar  (bank 287.8 -> 233.9)
+
+    SUMMARY, in bar
+    Cylinder  Status  Rated  At 35.0 C  In the sea at 26.0 C  Top up to
+    1         full    232.0      232.0                 222.3
+
+    Bank  Before  After
+    A      287.8  233.9
+
+    1 full, 0 short.
+    Compressor time remaining: none.
+
+    CHARGE THE BANKS, 7 min
+      [ ]  Charge bank A  from 233.9 bar  STOP at 283.3 bar
+
+    ROUND noon
+
+    VALVE CHECKLIST, at 35.0 C
+    Close each valve when the cylinder reads the pressure shown, or sooner if the air stops flowing.
+    Connect cylinder 1, at 150.0 bar. Never go above 232.0 bar.
+      [ ]  1.  Open bank A  STOP and close at 232.0 bar  (bank 283.3 -> 260.0)
+    Connect cylinder 2, at 40.0 bar. Never go above 200.0 bar.
+      [ ]  2.  Open bank A  STOP and close at 200.0 bar  (bank 260.0 -> 202.9)
+
+    SUMMARY, in bar
+    Cylinder  Status  Rated  At 35.0 C  In the sea at 26.0 C  Top up to
+    1         full    232.0      232.0                 222.3
+    2         full    200.0      200.0                 191.8
+
+    Bank  Before  After
+    A      283.3  202.9
+
+    2 full, 0 short.
+    Compressor time remaining: none.
+
+    THE DAY
+    3 full, 0 short.
+    Charging the banks: 39 min.
+    Topping up short cylinders: none.
+    Refilling the banks afterwards: 14 min.
+
+    """
+
+  expect_page(input, page)
+}
+
+test "a bank above its rating is used, and a cylinder that's marked later isn't filled"
+    with scenarios {
+  input = """
+    filling 35 C
+    sea 26 C
+    compressor 250 L/min
+    bank A 50 L 310 bar rated 300 bar
+    charge as needed
+    round first
+    cylinder Red 12 L 50 bar rated 232 bar
+    cylinder Blue 12 L 40 bar rated 232 bar
+    round second
+    cylinder Red 12 L 50 bar rated 232 bar overdue
+    cylinder Blue 12 L 70 bar rated 232 bar
+    """
+
+  page = """
+    WARNING: bank A is already above its rated 300.0 bar.
+
+    CHARGE THE BANKS
+    There's nothing to charge.
+
+    ROUND first
+
+    DO NOT FILL cylinder Red: it's overdue for testing.
+
+    VALVE CHECKLIST, at 35.0 C
+    Close each valve when the cylinder reads the pressure shown, or sooner if the air stops flowing.
+    Connect cylinder Blue, at 40.0 bar. Never go above 232.0 bar.
+      [ ]  1.  Open bank A  STOP and close at 232.0 bar  (bank 310.0 -> 250.3)
+
+    SUMMARY, in bar
+    Cylinder  Status  Rated  At 35.0 C  In the sea at 26.0 C  Top up to
+    Blue      full    232.0      232.0                 222.3
+
+    Bank  Before  After
+    A      310.0  250.3
+
+    1 full, 0 short.
+    Compressor time remaining: none.
+
+    ROUND second
+
+    DO NOT FILL cylinder Red: it's overdue for testing.
+
+    VALVE CHECKLIST, at 35.0 C
+    Close each valve when the cylinder reads the pressure shown, or sooner if the air stops flowing.
+    Connect cylinder Blue, at 70.0 bar. Never go above 232.0 bar.
+      [ ]  1.  Open bank A  close at 211.0 bar  (bank 250.3 -> 211.0)
+
+    SUMMARY, in bar
+    Cylinder  Status  Rated  At 35.0 C  In the sea at 26.0 C  Top up to
+    Blue      short   232.0      211.0                 202.3      232.0
+
+    Bank  Before  After
+    A      250.3  211.0
+
+    0 full, 1 short.
+    Compressor time remaining: 1 min at 250 L/min.
+
+    THE DAY
+    1 full, 1 short.
+    Charging the banks: none.
+    Topping up short cylinders: 1 min.
+    Refilling the banks afterwards: 13 min.
+
+    """
+
+  expect_page(input, page)
+}
+
+test "a charge as needed doesn't wait for a cylinder that full banks couldn't fill" with scenarios {
+  input = """
+    filling 18 C
+    sea 26 C
+    compressor 250 L/min
+    bank A 50 L 120 bar rated 280 bar
+    charge as needed
+    round dawn
+    cylinder 1 12 L 50 bar rated 200 bar
+    cylinder 2 10 L 285 bar rated 300 bar
+    charge 10 min
+    """
+
+  page = """
+    CHARGE THE BANKS, 20 min
+      [ ]  Charge bank A  from 120.0 bar  STOP at 232.2 bar
+
+    ROUND dawn
+
+    The sea is warmer than the filling, so fills stop below the rated pressure.
+
+    VALVE CHECKLIST, at 18.0 C
+    Close each valve when the cylinder reads the pressure shown, or sooner if the air stops flowing.
+    Connect cylinder 1, at 50.0 bar. Never go above 192.3 bar.
+      [ ]  1.  Open bank A  STOP and close at 192.3 bar  (bank 232.2 -> 192.5)
+
+    SUMMARY, in bar
+    Cylinder  Status  Rated  At 18.0 C  In the sea at 26.0 C  Top up to
+    1         full    200.0      192.3                 199.9
+    2         short   300.0      285.0                 297.1      287.6
+
+    Bank  Before  After
+    A      232.2  192.5
+
+    1 full, 1 short.
+    Compressor time remaining: 1 min at 250 L/min.
+
+    CHARGE THE BANKS, 10 min
+      [ ]  Charge bank A  from 192.5 bar  STOP at 254.4 bar
+
+    THE DAY
+    1 full, 1 short.
+    Charging the banks: 30 min.
+    Topping up short cylinders: 1 min.
+    Refilling the banks afterwards: 4 min.
+
+    """
+
+  expect_page(input, page)
+}

@@ -23,7 +23,7 @@ table Keyword | form: Str {
 }
 
 // The lines whose order matters in a day.
-type Entry = cylinder(Cylinder) | round(Text) | charge(Minutes)
+type Entry = cylinder(Cylinder) | round(Text) | charge(Minutes) | charge_as_needed
 
 // What has been read so far.
 type Sheet {
@@ -78,6 +78,18 @@ fn events_of(entries: [(Int, Entry)]) -> List<Event> {
         events.push(:round(Round { name: title, listings: [] }))
       }
       :charge(minutes) => events.push(:charge(minutes))
+      :charge_as_needed => {
+        (next_line, next) =
+          entries.get(at + 1) else fail on_line(line, "a round has to follow this charge")
+        if next is :charge(_) | :charge_as_needed {
+          fail on_line(
+            line,
+            "a round has to follow this charge, before the one on line {next_line}",
+          )
+        }
+
+        events.push(:charge_as_needed)
+      }
       :cylinder(cylinder) => {
         key = as_seen(cylinder.name)
         (first_line, first) = first_listings.get_or_insert(key, (line, cylinder))
@@ -144,6 +156,10 @@ fn Sheet.add_line(edit self, line_number: Int, line: Str) {
       )
     (:round, [_]) => @add_entry(line_number, :round(name(words[1])))
     (:charge, [minutes, "min"]) => @add_entry(line_number, :charge(charge_time(minutes)))
+    (:charge, ["as", "needed"]) => @add_entry(line_number, :charge_as_needed)
+    (:charge, _) => fail SheetError {
+      message: "expected a line such as \"{keyword.form}\" or \"charge as needed\"",
+    }
     else => fail SheetError { message: "expected a line such as \"{keyword.form}\"" }
   }
 

@@ -309,12 +309,24 @@ test "a charge takes whole minutes, from 1 to 1440, and makes a sheet a day" {
     == [:charge(1), :charge(1440), :charge(1)]
   expect refusal("charge {each("0", "-5", "1441", "1.5")} min")
     == "line 4: a charge has to be whole minutes, from 1 to 1440"
-  expect refusal(each("charge", "charge 45", "charge 1 h", "charge 45 min A"))
-    == `line 4: expected a line such as "charge 45 min"`
+  expect refusal(each("charge", "charge 45", "charge 1 h", "charge 45 min A", "charge as need"))
+    == `line 4: expected a line such as "charge 45 min" or "charge as needed"`
 }
 
 test "a charge ends a round" {
   expect refusal("round a\ncharge 5 min\ncylinder 1 {tank}") == "line 4: round a has no cylinders"
   expect refusal("round a\ncylinder 1 {tank}\ncharge 5 min\ncylinder 2 {tank}")
     == "line 7: cylinder 2 isn't in a round"
+}
+
+test "a round has to follow a charge as needed, before any other charge or the end" {
+  round = "round a\ncylinder 1 {tank}"
+  expect refusal("charge 5 min\nCharge As Needed\nbank A 5 L 9 bar rated 9 bar\n{round}")
+    == "accepted"
+  expect refusal("{round}\ncharge as needed\n# later")
+    == "line 6: a round has to follow this charge"
+  expect refusal("charge as needed\n\ncharge {each("5 min", "as needed")}\n{round}")
+    == "line 4: a round has to follow this charge, before the one on line 6"
+  expect refusal("charge as needed\ncylinder 2 {tank}\n{round}")
+    == "line 5: cylinder 2 isn't in a round"
 }
