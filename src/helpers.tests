@@ -40,3 +40,28 @@ pub fn random_station(seed: Int, bank_count: Size, cylinder_count: Size) -> Stat
 
 // A boat of a real size, with 4 to 6 banks and 20 to 30 cylinders.
 pub fn real_station(seed: u16) -> Station { random_station(seed, 4 + seed % 3, 20 + seed % 11) }
+
+// A day of three rounds for a generated boat, with charges of each kind, or none, before them.
+pub fn random_day(seed: Int, bank_count: Size, cylinder_count: Size) -> Day {
+  boat = random_station(seed, bank_count, cylinder_count).boat
+  var rng = random.new(seed)
+  var text = "filling {boat.filling} C\nsea {boat.sea} C\ncompressor {rng.between(80, 400)} L/min\n"
+  for it in boat.banks {
+    text += "bank {it.name} {it.volume} L {it.pressure} bar rated {[232, 300, 300][rng.below(3)]} bar\n"
+  }
+
+  for round in 1..=3 {
+    if rng.chance(0.4) { text += "charge {rng.between(1, 40)} min\n" }
+    if rng.chance(0.6) { text += "charge as needed\n" }
+    text += "round R{round}\ncylinder guest{round} 12 L 50 bar rated 200 bar\n"
+    for it in boat.cylinders {
+      if rng.chance(0.2) { continue }
+      name = if rng.chance(0.5) { it.name.lower_ascii() } else { it.name }
+      mark = if rng.chance(0.05) { "overdue" } else { "" }
+      text += "cylinder {name} {it.volume} L {rng.below(130)} bar rated {it.rated} bar {mark}\n"
+    }
+  }
+
+  if rng.chance(0.3) { text += "charge {rng.between(1, 200)} min\n" }
+  read_day(text)
+}

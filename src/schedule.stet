@@ -42,20 +42,34 @@ fn full_after(station: Station, minutes: Int, work: Int) -> Int {
   summarize(charged, best_plan(charged, work)).count(row => row.status is :full)
 }
 
-// A time that fills as many cylinders as banks at their ratings would, when a minute less doesn't.
-// Each try is a whole search, the same as the round's own, so the range is halved every time.
-fn minutes_needed(station: Station, work: Int) -> Int {
-  var too_few = 0, enough = refill_minutes(station)
-  if enough == 0 { return 0 }
-  wanted = full_after(station, enough, work)
-  if full_after(station, 0, work) >= wanted { return 0 }
-
+// A time up to `most` that fills the `wanted` cylinders, when a minute less doesn't. It strides
+// away from the guess until it has a time on each side, and then halves the range between them.
+fn threshold(station: Station, wanted: Int, most: Int, guess: Int, work: Int) -> Int {
+  var too_few = -1, enough = most, next = guess, stride = 1
   while too_few + 1 < enough {
-    middle = (too_few + enough) / 2
-    if full_after(station, middle, work) >= wanted { enough = middle } else { too_few = middle }
+    if not (too_few < next < enough) { next = (too_few + enough) / 2 }
+    if full_after(station, next, work) >= wanted {
+      enough = next
+      next -= stride
+    } else {
+      too_few = next
+      next += stride
+    }
+
+    stride = min(stride * 2, enough - too_few)
   }
 
   enough
+}
+
+// Only the round's own search can say what a time fills, and that's slow. So a much shorter search
+// finds a first guess, which leaves few times to try.
+fn minutes_needed(station: Station, work: Int) -> Int {
+  refill = refill_minutes(station)
+  if refill == 0 { return 0 }
+  wanted = full_after(station, refill, work)
+  guess = threshold(station, wanted, refill, guess: 0, work: work / 100)
+  threshold(station, wanted, refill, min(guess, refill - 1), work)
 }
 
 pub fn plan_day(day: Day, work: Int = work_per_stage) -> Schedule {
