@@ -4,7 +4,7 @@
 // leaves open each valve that doesn't say STOP, which has to be safe and gives the plan's exact
 // figures.
 import ./air { Air }
-import ./boat { Boat, Cylinder }
+import ./boat { Bank, Boat, Cylinder, Day, Gauge }
 import ./gas { Bar, Liters }
 
 pub data Tank { liters: F64, moles: F64 }
@@ -58,26 +58,52 @@ fn Page.read(edit self, form: Str) -> ignorable List<Text> {
   blanks
 }
 
-// The banks and cylinders are in the sheet's order.
+// Expects the next line to have a time between these words, and returns its minutes.
+fn Page.read_time(edit self, start: Str, end: Str) -> Int {
+  line = @lines.pop_front() else panic("the page ends too soon")
+  time = line.strip_prefix(start)?.strip_suffix(end) else panic("not the line that was expected")
+  words = time.words().list()
+  match (words[..], words.filter_map(word => word.to_int())[..]) {
+    (["none"], []) => 0
+    ([_, "min"], [minutes]) if 0 < minutes < 60 => minutes
+    ([_, "h", _, "min"], [hours, minutes]) if hours > 0 and 0 <= minutes < 60 =>
+      hours * 60 + minutes
+    else => panic("not a time")
+  }
+}
+
+// The banks and cylinders are in the sheet's order. In a day, `boat` has the round's cylinders,
+// and each bank's pressure as the page last showed it.
 type Crew { boat: Boat, deck: Air, sea: Air, banks: List<Tank>, cylinders: List<Tank> }
 
-pub fn follow(boat: Boat, text: Str) {
+fn Crew.new(boat: Boat) -> Crew {
   deck = Air(F64(boat.filling))
-  var page = Page(text)
-  var crew = Crew {
+  Crew {
     boat,
     deck,
     sea: Air(F64(boat.sea)),
     banks: boat.banks.map(it => Tank(deck, it.volume, it.pressure)),
-    cylinders: boat.cylinders.map(it => Tank(deck, it.volume, it.pressure)),
+    cylinders: [],
   }
+}
 
-  crew.read_warnings(edit page)
-  crew.follow_checklist(edit page)
-  crew.read_summary(edit page)
-  crew.read_banks(edit page)
-  crew.read_totals(edit page)
+pub fn follow(boat: Boat, text: Str) {
+  var page = Page(text), crew = Crew(boat)
+  _ = crew.follow_round(edit page, boat.cylinders)
   expect page.lines.first() == none
+}
+
+// The figures at the foot of a round.
+type Totals { full: Int, short: Int, minutes: Int }
+
+fn Crew.follow_round(edit self, edit page: Page, cylinders: [Cylinder]) -> Totals {
+  @boat.cylinders = cylinders
+  @cylinders = cylinders.map(it => Tank(@deck, it.volume, it.pressure))
+  @read_warnings(edit page)
+  @follow_checklist(edit page)
+  @read_summary(edit page)
+  @read_banks(edit page)
+  @read_totals(edit page)
 }
 
 // The highest reading on deck that's within the rating both there and in the sea.
@@ -193,14 +219,18 @@ fn Crew.read_summary(self, edit page: Page) {
   }
 }
 
-fn Crew.read_banks(self, edit page: Page) {
+fn Crew.read_banks(edit self, edit page: Page) {
   if not @banks.is_empty() { page.read("Bank Before After") }
-  for at, it in @boat.banks {
-    expect_reading(@deck, @banks[at], page.read("{it.name} {it.pressure} _")[0])
+  for at, edit it in @boat.banks {
+    after = page.read("{it.name} {it.pressure} _")[0]
+    expect_reading(@deck, @banks[at], after)
+    it.pressure = gauge(after)
   }
 }
 
-fn Crew.read_totals(self, edit page: Page) {
+fn gauge(word: Str) -> Gauge { Gauge(Bar.read(word) else panic("not a pressure")) }
+
+fn Crew.read_totals(self, edit page: Page) -> Totals {
   var full = 0, missing = List<F64>()
   for at, it in @boat.cylinders {
     if it.is_overdue { continue }
@@ -210,16 +240,104 @@ fn Crew.read_totals(self, edit page: Page) {
   page.read("{full} full, {missing.size} short.")
   if missing.is_empty() {
     page.read("Compressor time remaining: none.")
-    return
+    return Totals { full, short: 0, minutes: 0 }
   }
 
-  has_hours = page.lines[0].contains(" h ")
-  blanks =
-    page.read("Compressor time remaining: {if has_hours { "_ h" } else { "" }} _ min at _ L/min.")
-  numbers = blanks.map(word => number(word))
-  minutes = if has_hours { numbers[0] * 60.0 + numbers[1] } else { numbers[0] }
-  expect numbers.last() == F64(@boat.compressor)
+  rate = @boat.compressor.text().without_trailing_zeros()
+  minutes = page.read_time("Compressor time remaining: ", " at {rate} L/min.")
+  @expect_time(minutes, missing.sum())
+  Totals { full, short: missing.size, minutes }
+}
 
-  needed = missing.sum() * 24.046 / F64(@boat.compressor)  // A mole of free air is 24.046 L.
-  expect needed * 0.9999 - 0.001 <= minutes <= needed * 1.0001 + 1.001
+// The compressor's minutes for these moles. A mole of free air is 24.046 L.
+fn Crew.time_for(self, moles: F64) -> F64 { moles * 24.046 / F64(@boat.compressor) }
+
+fn Crew.expect_time(self, minutes: Int, moles: F64) {
+  expect @time_for(moles) * 0.9999 - 0.001 <= F64(minutes) <= @time_for(moles) * 1.0001 + 1.001
+}
+
+pub fn follow_day(day: Day, text: Str) {
+  var page = Page(text), crew = Crew(day.boat)
+  for it in day.boat.banks {
+    if it.pressure > rating(it) {
+      page.read("WARNING: bank {it.name} is already above its rated {rating(it)} bar.")
+    }
+  }
+
+  var rounds = List<Totals>(), charging = 0
+  for event in day.events {
+    match event {
+      :round(round) => {
+        page.read("ROUND {round.name}")
+        cylinders = round.listings.map(it => {
+          Cylinder { ..it.cylinder, is_overdue: is_ever_overdue(day, it.cylinder.name) }
+        })
+
+        rounds.push(crew.follow_round(edit page, cylinders))
+      }
+      :charge(minutes) => charging += crew.follow_charge(edit page, minutes)
+      :charge_as_needed => charging += crew.follow_charge(edit page, none)
+    }
+  }
+
+  page.read("THE DAY")
+  page.read("{rounds.sum(it => it.full)} full, {rounds.sum(it => it.short)} short.")
+  expect page.read_time("Charging the banks: ", ".") == charging
+  expect page.read_time("Topping up short cylinders: ", ".") == rounds.sum(it => it.minutes)
+  var lacking = 0.0
+  for at, it in day.boat.banks { lacking += max(crew.lacks(at, rating(it)), 0.0) }
+  crew.expect_time(page.read_time("Refilling the banks afterwards: ", "."), lacking)
+  expect page.lines.first() == none
+}
+
+fn rating(bank: Bank) -> Bar { bank.rated else panic("a day rates its banks") }
+
+fn is_ever_overdue(day: Day, name: Str) -> Bool {
+  day.events.any(event => {
+    event is :round(round)
+      and round.listings.any(
+        it => it.cylinder.is_overdue and it.cylinder.name.equals_no_case_ascii(name)
+      )
+  })
+}
+
+// The moles that would bring a bank to this reading.
+fn Crew.lacks(self, at: Size, reading: Bar) -> F64 {
+  density_at(@deck, F64(reading)) * @banks[at].liters - @banks[at].moles
+}
+
+// Returns the time in the heading. A charge as needed has to make full use of that time.
+fn Crew.follow_charge(edit self, edit page: Page, asked: Int?) -> Int {
+  has_lines = page.is_at("CHARGE THE BANKS,")
+  shown = if has_lines { page.read_time("CHARGE THE BANKS, ", "") } else { 0 }
+  if not has_lines {
+    page.read("CHARGE THE BANKS")
+    page.read("There's nothing to charge.")
+  }
+
+  allowed = asked else shown
+  expect shown <= allowed and (shown > 0) == page.is_at("[ ]")
+  var waiting = List.filled_by(@banks.size, at => Size(at)), delivered = 0.0
+  while waiting.find_max_by(at => (@boat.banks[at].pressure, -at)) is some(place) {
+    at = waiting.remove(place)
+    bank = @boat.banks[at]
+    var reached: Bar = bank.pressure
+    if page.is_at("[ ] Charge bank {bank.name} ") {
+      reached =
+        gauge(page.read("[ ] Charge bank {bank.name} from {bank.pressure} bar STOP at _ bar")[0])
+      expect bank.pressure < reached <= rating(bank)
+      moles = @lacks(at, reached)
+      delivered += moles
+      @banks[at].moles += moles
+      @boat.banks[at].pressure = Gauge(reached)
+    }
+
+    if reached < rating(bank) {
+      expect @time_for(delivered + @lacks(at, reached + 0.1)) * 1.0001 + 0.001 > F64(allowed)
+      break
+    }
+  }
+
+  @expect_time(shown, delivered)
+  shown
 }
