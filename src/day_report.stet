@@ -3,14 +3,16 @@ import unicode
 import ./boat { Day }
 import ./charge { Charge, refill_minutes }
 import ./report { duration, report }
-import ./schedule { Schedule }
+import ./schedule { Schedule, is_safe_day, is_safe_stage }
 import ./summary { compressor_minutes, summarize }
 
 pub fn day_report(day: Day, schedule: Schedule) -> Text {
+  proved require is_safe_day(day, schedule)
+
   var sections: List<Text> = [warnings(day)]
   for stage in schedule.stages {
-    sections.push(match stage {
-      :round(name, station, plan) => "ROUND {name}\n\n" + report(station, plan)
+    sections.push(match stage.action {
+      :round(name, plan) => "ROUND {name}\n\n" + report(stage.station, plan)
       :charge(charge) => charge_list(day, charge)
     })
   }
@@ -46,14 +48,16 @@ fn charge_list(day: Day, charge: Charge) -> Text {
 }
 
 fn totals(schedule: Schedule) -> Text {
+  proved require every stage in schedule.stages { is_safe_stage(stage) }
+
   var full = 0, short = 0, charging = 0, topping_up = 0
   for stage in schedule.stages {
-    match stage {
-      :round(_, station, plan) => {
-        rows = summarize(station, plan)
+    match stage.action {
+      :round(_, plan) => {
+        rows = summarize(stage.station, plan)
         full += rows.count(row => row.status is :full)
         short += rows.count(row => row.status is :short)
-        topping_up += compressor_minutes(rows, station.boat.compressor)
+        topping_up += compressor_minutes(rows, stage.station.boat.compressor)
       }
       :charge(charge) => charging += charge.minutes
     }

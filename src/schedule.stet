@@ -1,25 +1,112 @@
 // Plans a day's events in order, each from the air that the ones before it left in the banks.
-import ./boat { Cylinder, Day, Event, Round }
-import ./charge { Charge, charge_for, refill_minutes }
+import ./boat { Boat, Cylinder, Day, Event, Round }
+import ./charge { Charge, charge_for, is_safe_charge, refill_minutes }
 import ./gas { Density }
-import ./plan { Plan }
+import ./plan { Plan, ends_as_stepped, is_safe }
 import ./search { best_plan, work_per_stage }
 import ./station { Station }
 import ./summary { summarize }
 
-pub type Stage = round(name: Text, station: Station, plan: Plan) | charge(Charge)
+pub type Action = round(name: Text, plan: Plan) | charge(Charge)
 
-// There's a stage for each event. `evening` has the banks as the last one leaves them.
-pub data Schedule { stages: List<Stage>, evening: Station }
+// The station has the banks as the stage finds them, and a round's cylinders.
+pub data Stage { station: Station, action: Action }
+
+// There's a stage for each event. The stations have the banks before the first and after the last.
+pub data Schedule { morning: Station, stages: List<Stage>, evening: Station }
+
+spec fn is_marked_overdue(events: [Event], key: Text) -> Bool {
+  any event in events {
+    event is :round(round) and any it in round.listings { it.key == key and it.cylinder.is_overdue }
+  }
+}
+
+// Each cylinder is as its line in the round has it, but is overdue if any line of the day says so.
+spec fn is_as_listed(day: Day, round: Round, cylinders: [Cylinder]) -> Bool {
+  cylinders.size == round.listings.size and every at, it in round.listings {
+    cylinders[at] == Cylinder { ..it.cylinder, is_overdue: is_marked_overdue(day.events, it.key) }
+  }
+}
+
+// The stage keeps the rules of a single sheet, or those of a charge.
+pub spec fn is_safe_stage(stage: Stage) -> Bool {
+  match stage.action {
+    :round(_, plan) => is_safe(stage.station, plan.steps) and ends_as_stepped(stage.station, plan)
+    :charge(charge) => is_safe_charge(stage.station, charge)
+  }
+}
+
+spec fn does_as_asked(day: Day, event: Event, stage: Stage) -> Bool {
+  match event {
+    :round(round) => stage.action is :round(name, _)
+      and name == round.name
+      and is_as_listed(day, round, stage.station.boat.cylinders)
+    :charge(allowed) => stage.action is :charge(charge) and charge.minutes <= allowed
+    :charge_as_needed => stage.action is :charge(_)
+  }
+}
+
+spec fn air_left_by(stage: Stage) -> [Density] {
+  match stage.action {
+    :round(_, plan) => plan.banks.map(bank => bank.density)
+    :charge(charge) => charge.banks
+  }
+}
+
+// The station is the day's boat, with exactly the air that the last stage left, if there was one.
+spec fn follows_on(morning: Station, last: Stage?, station: Station) -> Bool {
+  station.boat == Boat { ..morning.boat, cylinders: station.boat.cylinders }
+    and if last is some(stage) {
+      station.banks == air_left_by(stage)
+    } else {
+      station.banks == morning.banks
+    }
+}
+
+spec fn is_safe_so_far(day: Day, morning: Station, stages: [Stage]) -> Bool {
+  stages.size <= day.events.size and every at, stage in stages {
+    is_safe_stage(stage)
+      and does_as_asked(day, day.events[at], stage)
+      and follows_on(morning, stages.get(at - 1), stage.station)
+  }
+}
+
+pub spec fn is_safe_day(day: Day, schedule: Schedule) -> Bool {
+  morning = schedule.morning
+
+  morning.boat == day.boat
+    and every at, bank in morning.boat.banks {
+      morning.banks[at] == morning.filling.density(bank.pressure)
+    }
+    and schedule.stages.size == day.events.size
+    and is_safe_so_far(day, morning, schedule.stages)
+    and follows_on(morning, schedule.stages.last(), schedule.evening)
+}
+
+// If any line of the day marks a cylinder overdue, no step of any round connects it.
+pub proof fn no_marked_cylinder_is_filled(day: Day, schedule: Schedule, event: Size, at: Size) {
+  require is_safe_day(day, schedule), event < day.events.size
+
+  spec stage = schedule.stages[event]
+  claim if day.events[event] is :round(round)
+      and round.listings.get(at) is some(it)
+      and is_marked_overdue(day.events, it.key) {
+    stage.action is :round(_, plan) and every step in plan.steps { step.connection.cylinder != at }
+  }
+}
 
 fn Stage.banks_left(self) -> List<Density> {
-  match self {
-    :round(_, _, plan) => plan.banks.map(bank => bank.density)
+  claim result == air_left_by(self)
+
+  match @action {
+    :round(_, plan) => plan.banks.map(bank => bank.density)
     :charge(charge) => charge.banks
   }
 }
 
 fn overdue_keys(events: [Event]) -> Set<Text> {
+  claim every key: Text { result.has(key) == is_marked_overdue(events, key) }
+
   var keys = Set<Text>()
   for event in events {
     :round(round) = event else continue
@@ -45,8 +132,17 @@ fn full_after(station: Station, minutes: Int, work: Int) -> Int {
 // A time up to `most` that fills the `wanted` cylinders, when a minute less doesn't. It strides
 // away from the guess until it has a time on each side, and then halves the range between them.
 fn threshold(station: Station, wanted: Int, most: Int, guess: Int, work: Int) -> Int {
+  require most >= 0
+  claim 0 <= result <= most
+  claim result == most or full_after(station, result, work) >= wanted
+  claim result == 0 or full_after(station, result - 1, work) < wanted
+
   var too_few = -1, enough = most, next = guess, stride = 1
   while too_few + 1 < enough {
+    invariant -1 <= too_few < enough <= most
+    invariant enough == most or full_after(station, enough, work) >= wanted
+    invariant too_few == -1 or full_after(station, too_few, work) < wanted
+
     if not (too_few < next < enough) { next = (too_few + enough) / 2 }
     if full_after(station, next, work) >= wanted {
       enough = next
@@ -65,6 +161,10 @@ fn threshold(station: Station, wanted: Int, most: Int, guess: Int, work: Int) ->
 // Only the round's own search can say what a time fills, and that's slow. So a much shorter search
 // finds a first guess, which leaves few times to try.
 fn minutes_needed(station: Station, work: Int) -> Int {
+  spec fullest = full_after(station, refill_minutes(station), work)
+  claim full_after(station, result, work) >= fullest
+  claim result == 0 or full_after(station, result - 1, work) < fullest
+
   refill = refill_minutes(station)
   if refill == 0 { return 0 }
   wanted = full_after(station, refill, work)
@@ -72,27 +172,43 @@ fn minutes_needed(station: Station, work: Int) -> Int {
   threshold(station, wanted, refill, min(guess, refill - 1), work)
 }
 
-pub fn plan_day(day: Day, work: Int = work_per_stage) -> Schedule {
-  overdue = overdue_keys(day.events)
-  var now = Station(day.boat), stages = List<Stage>()
-  for at, event in day.events {
-    stage: Stage = match event {
-      :round(round) => {
-        station = now.later(now.banks, cylinders_of(round, overdue))
-        :round(round.name, station, best_plan(station, work))
-      }
-      :charge(minutes) => :charge(charge_for(now, minutes))
-      :charge_as_needed => {
-        some(:round(round)) =
-          day.events.get(at + 1) else panic("a round follows a charge as needed")
-        uncharged = now.later(now.banks, cylinders_of(round, overdue))
-        :charge(charge_for(now, minutes_needed(uncharged, work)))
-      }
-    }
+// `now` has the banks as the events before this one left them.
+fn plan_stage(day: Day, at: Size, now: Station, overdue: Set<Text>, work: Int) -> Stage {
+  require at < day.events.size
+  proved require every key: Text { overdue.has(key) == is_marked_overdue(day.events, key) }
 
+  claim is_safe_stage(result) and does_as_asked(day, day.events[at], result)
+  claim result.station.banks == now.banks
+  claim result.station.boat == Boat { ..now.boat, cylinders: result.station.boat.cylinders }
+
+  match day.events[at] {
+    :round(round) => {
+      station = now.later(now.banks, cylinders_of(round, overdue))
+      Stage { station, action: :round(round.name, best_plan(station, work)) }
+    }
+    :charge(minutes) => Stage { station: now, action: :charge(charge_for(now, minutes)) }
+    :charge_as_needed => {
+      some(:round(round)) = day.events.get(at + 1) else panic("a round follows a charge as needed")
+      minutes = minutes_needed(now.later(now.banks, cylinders_of(round, overdue)), work)
+      Stage { station: now, action: :charge(charge_for(now, minutes)) }
+    }
+  }
+}
+
+pub fn plan_day(day: Day, work: Int = work_per_stage) -> Schedule {
+  claim is_safe_day(day, result)
+
+  overdue = overdue_keys(day.events)
+  morning = Station(day.boat)
+  var now = morning, stages = List<Stage>()
+  for at in 0..day.events.size {
+    invariant stages.size == at and is_safe_so_far(day, morning, stages)
+    invariant follows_on(morning, stages.last(), now)
+
+    stage = plan_stage(day, at, now, overdue, work)
     now = now.later(stage.banks_left(), [])
     stages.push(stage)
   }
 
-  Schedule { stages, evening: now }
+  Schedule { morning, stages, evening: now }
 }

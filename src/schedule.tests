@@ -6,8 +6,8 @@ import ./helpers { random_day, read_day, settings, station_of }
 fn full_with(day: Day, at: Size, charges: [Event], work: Int) -> Int {
   events = day.events[..at] + charges + day.events[at + 1..]
   stage = plan_day(Day { ..day, events }, work).stages[at + charges.size]
-  :round(_, station, plan) = stage else panic("a round follows")
-  summarize(station, plan).count(row => row.status is :full)
+  :round(_, plan) = stage.action else panic("a round follows")
+  summarize(stage.station, plan).count(row => row.status is :full)
 }
 
 fn timed(minutes: Int) -> List<Event> {
@@ -18,7 +18,7 @@ fn timed(minutes: Int) -> List<Event> {
 fn expect_just_enough(day: Day, work: Int) {
   for at, stage in plan_day(day, work).stages {
     if day.events[at] is not :charge_as_needed { continue }
-    :charge(charge) = stage else panic("each event has its stage")
+    :charge(charge) = stage.action else panic("each event has its stage")
     wanted = full_with(day, at, timed(1440) + timed(1440), work)
     expect full_with(day, at, [:charge_as_needed], work) >= wanted
     expect full_with(day, at, timed(charge.minutes), work) >= wanted
@@ -58,7 +58,7 @@ test "a charge as needed may take longer than a sheet could ask for" {
       """
   )
 
-  [:charge(charge), _] = plan_day(day).stages[..] else panic("each event has its stage")
+  :charge(charge) = plan_day(day).stages[0].action else panic("each event has its stage")
   expect charge.minutes > 1440 and charge.boosts.map(it => it.to) == [232.1]
 }
 
@@ -74,6 +74,6 @@ test "no air is charged for a cylinder that's marked overdue later" {
       """
   )
 
-  [:charge(charge), ..] = plan_day(day).stages[..] else panic("each event has its stage")
+  :charge(charge) = plan_day(day).stages[0].action else panic("each event has its stage")
   expect charge.boosts == []
 }
