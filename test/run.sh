@@ -39,6 +39,37 @@ check() {
 check 4 30
 check 50 10000
 
+# Prints a day with 4 banks and $1 rounds of $2 cylinders, each after a line "charge $3". Only the
+# last round says that C1 is overdue.
+day() {
+  awk -v rounds="$1" -v cylinders="$2" -v time="$3" 'BEGIN {
+    print "filling 35 C\nsea 26 C\ncompressor 250 L/min"
+    for (i = 1; i <= 4; i++) printf "bank B%d 80 L %d bar rated 300 bar\n", i, 100 + i * 30
+    for (r = 1; r <= rounds; r++) {
+      printf "charge %s\nround R%d\n", time, r
+      for (i = 1; i <= cylinders; i++)
+        printf "cylinder C%d %d L %d bar rated %d bar %s\n", i, 10 + i % 3, 30 + i * r * 37 % 60,
+          i % 2 ? 207 : 232, i == 1 && r == rounds ? "overdue" : ""
+    }
+  }'
+}
+
+# Every other cylinder is filled in every round, and no bank is charged past its rating.
+check_day() {
+  day "$@" > day.txt
+  timeout 60 "$PROGRAM" day.txt > day_plan.txt
+  [ "$(grep -c '^DO NOT FILL cylinder C1:' day_plan.txt)" = "$1" ]
+  [ "$(grep -A 1 '^THE DAY$' day_plan.txt | tail -n 1)" = "$(($1 * ($2 - 1))) full, 0 short." ]
+  awk '
+    $1 == "Connect" && $3 == "C1," { print "overdue: " $0; exit 1 }
+    $3 == "Charge" { charges++; if ($(NF - 1) > 300) { print "unsafe: " $0; exit 1 } }
+    END { if (!charges) exit 1 }
+  ' day_plan.txt
+}
+
+check_day 3 20 'as needed'
+check_day 2000 2 '20 min'
+
 code=0
 echo 'bank A 50 L 3000 psi' | "$PROGRAM" > out 2> err || code=$?
 [ "$code" = 1 ]
