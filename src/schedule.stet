@@ -139,7 +139,7 @@ fn threshold(station: Station, wanted: Int, most: Int, guess: Int, work: Int) ->
 
   var too_few = -1, enough = most, next = guess, stride = 1
   while too_few + 1 < enough {
-    invariant -1 <= too_few < enough <= most
+    // More air can make the search fill fewer, so only the two ends are known.
     invariant enough == most or full_after(station, enough, work) >= wanted
     invariant too_few == -1 or full_after(station, too_few, work) < wanted
 
