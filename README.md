@@ -3,7 +3,8 @@
 Plans how to fill diving cylinders from storage banks, so that as many as possible are full before
 the compressor is needed. It solves each equalization with a real gas equation for air (Lemmon and
 others, 2000), and searches for a good order of connections. It prints a valve checklist, the
-pressures after cooling and the remaining compressor time.
+pressures after cooling and the remaining compressor time. It can also plan a whole day, with the
+banks charged between rounds.
 
 ## Running it
 
@@ -69,9 +70,53 @@ And here's its plan:
 It exits with 0 if it printed a plan, even one with short cylinders, with 1 for a mistake in the
 sheet, 2 for a wrong option or a file that can't be read, and 3 if the plan couldn't be written.
 
+## A whole day
+
+A sheet with a `round` or `charge` line is a day, as in examples/day.txt, and has to rate every
+bank:
+
+    filling 35 C
+    sea 26 C
+    compressor 250 L/min
+    bank low 50 L 150 bar rated 300 bar
+    bank high 50 L 230 bar rated 300 bar
+    round morning
+    cylinder 1 12 L 50 bar rated 200 bar
+    charge 20 min
+    round noon
+    cylinder 1 12 L 200 bar rated 200 bar
+    cylinder 2 15 L 20 bar rated 232 bar
+
+Each round gets a page like the one above, planned from the air that's left in the banks. Each
+charge gets a checklist, and the day ends with its totals:
+
+    CHARGE THE BANKS, 20 min
+      [ ]  Charge bank high  from 211.3 bar  STOP at 300.0 bar
+      [ ]  Charge bank low   from 129.8 bar  STOP at 172.3 bar
+
+    ...
+
+    THE DAY
+    3 full, 0 short.
+    Charging the banks: 20 min.
+    Topping up short cylinders: none.
+    Refilling the banks afterwards: 31 min.
+
+- A round has the cylinders before the next `round` or `charge`. List a cylinder in each round that
+  fills it, with its pressure then, and always the same size and rating. If any of its lines says
+  `overdue`, it's overdue all day.
+- A charge takes whole minutes, from 1 to 1440. It brings one bank at a time to its rating, starting
+  with the highest reading, until the time runs out. Short cylinders are topped up separately.
+- `charge as needed` goes just before a round. It takes the fewest minutes after which that round
+  fills as many cylinders as it would with every bank at its rating. That may be none, or more than
+  a day, and it gives no thought to later rounds.
+- Stop each charge at its reading, and not by the clock. The plan takes the bank to be at the
+  filling temperature, so one that's charged while it's cooler will read higher as it warms.
+- A bank that starts above its rating still gives air, and the day opens with a warning.
+
 ## What's proved, and what's only tested
 
-These are proved for every sheet, whatever order the search proposes:
+These are proved for every single sheet and each round of a day, whatever order the search proposes:
 
 - No step takes a cylinder above its rated pressure, at the filling or the sea temperature, or above
   its "Never go above", which is the highest reading that's safe at both.
@@ -79,18 +124,37 @@ These are proved for every sheet, whatever order the search proposes:
   STOP just when the two are the same. This doesn't depend on the banks' temperature.
 - A step ends either at "Never go above" or level with the bank. It goes without a STOP only if the
   valve could be left open without passing the rating, starting from the planned pressures.
-- In each step gas moves from the bank to the cylinder, and the bank never ends the lower of the two.
+- In each step gas moves from the bank to the cylinder, and the bank never ends the lower of the
+  two.
 - No step fills an overdue cylinder, and no cylinder ends with less air than it came with.
 - Each step starts from what the earlier ones left, and its readings are those pressures, rounded
   down. A cylinder gains what its bank loses, less a rounding of under a nanomole for each liter of
-  the two. The boat never ends with more air than it began with.
+  the two. The steps never leave the boat with more air than it had before them.
 - None of the connections that the search settles on is left undone. By the end, its cylinder is
   overdue or full, or its bank is less than a small, fixed gap higher.
 - Every cylinder that isn't overdue has exactly one row in the summary, and an overdue one has none.
   It's full if the steps leave it at or above its highest safe reading, and otherwise short.
 - Each bank's "After" is what the steps leave in it, rounded down.
 - The compressor time is the fewest whole minutes that supply what the short cylinders lack.
-- Apart from its help, the command writes nothing to standard output but the page for such a plan.
+- Apart from its help, the command writes nothing to standard output but the page for such a plan,
+  or for a day of them.
+
+And these for every day:
+
+- Its rounds and charges come in the sheet's order. The first starts from the sheet's pressures, and
+  each of the others from exactly the air that the one before it left in the banks.
+- Each round has its own cylinders as they're listed, and no step connects one that any line of the
+  day marks overdue. Telling which lines name the same cylinder is only tested.
+- A charge changes only the banks that it lists. Each of those reads higher afterwards, ends at
+  exactly its STOP, and isn't above its rating at the filling temperature.
+- A charge's time is the fewest whole minutes in which the compressor delivers the air for its
+  lines, and is never more than the sheet gave it.
+- The time to refill the banks is the fewest whole minutes that supply what they lack of their
+  ratings.
+- For the cylinders that it's given, `as needed` finds a time after which the plan fills as many as
+  after the whole time to refill, while a minute less fills fewer. That it's given the next round's
+  cylinders, and that the page shows that time, are only tested. The search isn't perfect, so a
+  still shorter time might do.
 
 The proofs stop in six places:
 
@@ -100,7 +164,8 @@ The proofs stop in six places:
 - They take each step to end exactly as planned. Closing at a rounded reading leaves a little more
   in the bank, so a later valve that's left open can then pass the rating, if it was planned to end
   just under it. That's rare and slight, unless a bank has fed a cylinder far larger than itself.
-- They don't say that the search proposes anything. A plan with no steps would meet them.
+- They don't say that the search proposes anything. A plan with no steps would meet them, and so
+  would a charge with no lines.
 - They start from the sheet as it was read, and end at the numbers and choices that go on the page.
   They don't cover its words or its columns.
 - They take their pressures from two tables of air's density, which are proved to be those for the
@@ -114,14 +179,17 @@ These are only tested:
   within 0.3% of handbook values from 250 to 350 K and up to 500 bar. Both the equation and those
   values were written from memory, and haven't been checked against their sources.
 - Reading the sheet.
-- Printing the page, including its warnings, the two pressures of each cylinder in the summary, and
-  the count of full and short. A model of the crew follows the page for generated sheets, works out
-  each pressure for itself, and accounts for every word.
-- What a crew finds if its banks aren't at the filling temperature. A second model does as the page
-  says, with banks from -20 to 80 °C, and no gauge passes its "Never go above". It also shows cooler
-  banks ending higher, and warmer ones leaving a cylinder short. On five ordinary boats, with banks
-  at the filling temperature, it leaves each valve without a STOP open in turn, and overfills
-  nothing.
+- Printing the page, including its warnings, the two pressures of each cylinder in the summary,
+  each bank's "Before", the count of full and short, and a day's totals. A model of the crew follows
+  the page for generated sheets and days, works out each pressure for itself, and accounts for every
+  word.
+- The order in which banks are charged, and that a charge goes as far as its time allows. The same
+  model checks both.
+- What a crew finds if its banks aren't at the filling temperature. A second model does as a single
+  sheet's page says, with banks from -20 to 80 °C, and no gauge passes its "Never go above". It also
+  shows cooler banks ending higher, and warmer ones leaving a cylinder short. On five ordinary
+  boats, with banks at the filling temperature, it leaves each valve without a STOP open in turn,
+  and overfills nothing.
 - How good the order is. The best isn't guaranteed. The search offers each cylinder in turn the
   banks in one order, and now and then a plan that came back to a cylinder would fill one more.
   - On 60 boats of up to five cylinders, it fills as many as any sequence of connections could. It
@@ -135,4 +203,6 @@ These are only tested:
   - The search's second stage spares the compressor on four boats that are short of air, though by
     less than 150 L each. On three with enough air, it takes a quarter or more off the checklist.
 
-A boat's sheet takes about half a second, and 10,000 cylinders a few seconds.
+A boat's sheet takes about half a second, and 10,000 cylinders a few seconds. Each `charge as
+needed` plans its round several times over, so a day of four such rounds of 20 to 30 cylinders takes
+4 to 13 seconds.
