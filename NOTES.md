@@ -2,7 +2,11 @@
 
 ## Open questions about the spec
 
-None.
+- What should the page say of a cylinder whose rating doesn't allow the target? Filling at 35 °C for
+  a sea at 26 °C, a target of 200 bar needs 208.6, which is too much for a cylinder rated 200 bar.
+  Rule 1 outranks the target, so that fill stops at 200.0, as it does with no target. For now the
+  cylinder is then listed as full, since nothing more may go in, and only the summary's 191.8 in the
+  sea shows that its diver gets less than was promised. Should it have a notice of its own?
 
 ## Rules that must always hold
 
@@ -23,8 +27,11 @@ None.
    allow for air that a rounded reading left in its bank.
 9. No charge takes a bank above its rating, or counts on more air than the compressor delivers in the
    time shown. That time is never more than the sheet allows.
-10. Each round of a day keeps rules 1 to 8, and starts from exactly the air that the rounds and
-    charges before it left in the banks.
+10. Each round of a day keeps rules 1 to 8 and 11, and starts from exactly the air that the rounds
+    and charges before it left in the banks.
+11. No step takes a cylinder past the reading that the target needs, which is the lowest at the
+    filling temperature that gives at least the target in the sea.
+12. A sheet with no target gets the page that it got before there were targets.
 
 ## Other rules that a user would notice
 
@@ -33,7 +40,8 @@ None.
   filling temperature, from the first reading to the last step.
 - In a round, gas goes only from a bank to a cylinder, with one valve open at a time.
 - A cylinder is full once it has all that it may safely be given, though it then cools to less. If
-  the sea is warmer than the filling, that's the lower pressure that warms to its rating.
+  the sea is warmer than the filling, that's the lower pressure that warms to its rating. With a
+  target, it's full at the reading that the target needs, if that comes first.
 - A round's compressor time covers topping up the short cylinders, and not the banks.
 - One cylinder is finished before the next, which is worth more than the rare extra full one that
   more changes of hose would bring. Only air that's left at the end may go to an earlier cylinder.
@@ -45,7 +53,8 @@ None.
   little air unused.
 - Pressures are rounded down to 0.1 bar, and the compressor time up to a minute. An empty cylinder
   that cools can read just under 0. Free air is measured at 20 °C and 1.01325 bar.
-- A cylinder that arrives above its safe pressure is left alone, listed as full, and warned about.
+- A cylinder that arrives above its safe pressure is left alone, listed as full, and warned about. A
+  target doesn't change the safe pressure, so one that's only above the target gets no warning.
 - A sheet with any word that isn't understood gets no plan, and nor does one that names a bank or a
   round twice, or a cylinder twice in one round, whatever the case of its letters or any invisible
   characters in it.
@@ -54,8 +63,10 @@ None.
 - A name needs a visible character, and can't have a control character.
 - Lines end with LF or CR LF. A comment with any other line break inside it is refused, since it
   could hide a cylinder.
-- A sheet may have pressures from 0 to 500 bar, ratings from 1 to 500 bar, temperatures from -20 to
-  80 °C, sizes from 0.1 to 100,000 L, and a compressor of 1 to 100,000 L/min.
+- A sheet may have pressures from 0 to 500 bar, ratings and one target from 1 to 500 bar,
+  temperatures from -20 to 80 °C, sizes from 0.1 to 100,000 L, and a compressor of 1 to 100,000
+  L/min.
+- The line that names the target is on every round's page, even one with nothing to connect.
 - A bank may be rated, from 1 to 500 bar. A sheet with a `round` or `charge` line is a day, and has
   to rate every bank. On any other sheet a bank's rating changes nothing, and brings no warning.
 - Rounds and charges happen in the sheet's order. Banks and settings hold all day, wherever they
