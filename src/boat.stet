@@ -6,6 +6,7 @@ import ./valve { Volume }
 // The highest pressures in diving's storage banks are about 450 bar.
 pub type Gauge = Bar where 0 <= it <= 500
 pub type Rating = Bar where 1 <= it <= 500
+pub type Target = Bar where 1 <= it <= 500
 pub type LitersPerMinute = Liters where 1 <= it <= 100_000
 pub type Minutes = Int where 1 <= it <= 1440
 
@@ -16,6 +17,7 @@ pub data Boat {
   filling: Temperature,
   sea: Temperature,
   compressor: LitersPerMinute,
+  target: Target? = none,  // The pressure that a cylinder should have in the sea.
   banks: List<Bank>,
   cylinders: List<Cylinder>,
 }

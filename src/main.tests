@@ -625,3 +625,17 @@ test "a charge as needed doesn't wait for a cylinder that full banks couldn't fi
 
   expect_page(input, page)
 }
+
+test "a second target, or one that's out of range or badly formed, gets no plan" with scenarios {
+  rack = "bank A 50 L 300 bar\ncylinder 1 12 L 50 bar rated 232 bar\n"
+  (lines, message) = each(
+    ("target 200 bar\n{rack}target 190 bar\n", "line 7: target is listed twice"),
+    ("target 0 bar\n{rack}", "line 4: a target has to be from 1 to 500 bar"),
+    ("{rack}target 200\n", `line 6: expected a line such as "target 200 bar"`),
+  )
+
+  with_tool(() => {
+    expect run_command("", input: settings + lines)
+      == CommandResult { exit_code: 1, stderr: "cascade: {message}\n" }
+  })
+}

@@ -4,7 +4,7 @@
 // same reason, a comment has to have a line to itself.
 import unicode
 import ./boat {
-  Bank, Boat, Cylinder, Day, Event, Gauge, Listing, LitersPerMinute, Minutes, Rating, Round,
+  Bank, Boat, Cylinder, Day, Event, Gauge, Listing, LitersPerMinute, Minutes, Rating, Round, Target,
 }
 import ./gas { Bar, Celsius, Liters, Temperature }
 import ./valve { Volume }
@@ -16,6 +16,7 @@ table Keyword | form: Str {
   filling     | "filling 35 C"
   sea         | "sea 26 C"
   compressor  | "compressor 250 L/min"
+  target      | "target 200 bar"
   bank        | "bank NAME 50 L 300 bar [rated 300 bar]"
   cylinder    | "cylinder NAME 12 L 50 bar rated 232 bar [overdue]"
   round       | "round NAME"
@@ -30,6 +31,7 @@ type Sheet {
   filling: Temperature? = none,
   sea: Temperature? = none,
   compressor: LitersPerMinute? = none,
+  target: Target? = none,
   banks: List<Bank> = [],
   first_unrated_line: Int? = none,
   entries: List<(Int, Entry)> = [],  // Each has its line's number.
@@ -47,6 +49,7 @@ pub fn read(text: Str) -> Job {
     filling: sheet.filling else fail missing(:filling),
     sea: sheet.sea else fail missing(:sea),
     compressor: sheet.compressor else fail missing(:compressor),
+    target: sheet.target,
     banks: sheet.banks,
     cylinders: [],
   }
@@ -125,7 +128,7 @@ fn Sheet.add_line(edit self, line_number: Int, line: Str) {
   if words.is_empty() { return }
   if words[0].starts_with("#") { return check_comment(line) }
   keyword = Keyword.from_name(words[0].lower_ascii()) else fail SheetError {
-    message: "expected filling, sea, compressor, bank, cylinder, round or charge, but found \"{words[0]}\"",
+    message: "expected filling, sea, compressor, target, bank, cylinder, round or charge, but found \"{words[0]}\"",
   }
 
   lowered = words[1..].map(word => word.lower_ascii())
@@ -133,6 +136,7 @@ fn Sheet.add_line(edit self, line_number: Int, line: Str) {
     (:filling, [degrees, "c" | "°c"]) => @filling = temperature(degrees)
     (:sea, [degrees, "c" | "°c"]) => @sea = temperature(degrees)
     (:compressor, [rate, "l/min"]) => @compressor = compressor_rate(rate)
+    (:target, [bar, "bar"]) => @target = target_pressure(bar)
     (:bank, [_, liters, "l", bar, "bar"]) => {
       @banks.push(Bank { name: name(words[1]), volume: volume(liters), pressure: gauge(bar) })
       if @first_unrated_line is none { @first_unrated_line = line_number }
@@ -252,6 +256,11 @@ fn gauge(word: Str) -> Gauge {
 fn rating(word: Str) -> Rating {
   Rating.of(number<Bar>(word))
     else fail SheetError { message: "a rated pressure has to be from 1 to 500 bar" }
+}
+
+fn target_pressure(word: Str) -> Target {
+  Target.of(number<Bar>(word))
+    else fail SheetError { message: "a target has to be from 1 to 500 bar" }
 }
 
 fn compressor_rate(word: Str) -> LitersPerMinute {

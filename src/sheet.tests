@@ -35,6 +35,7 @@ test "reads a sheet, in any case and order, with comments and Windows line ends"
 test "any sheet that's written out reads back the same" (boat: Boat) {
   var named = boat
   var text = "filling {boat.filling} C\nsea {boat.sea} C\ncompressor {boat.compressor} L/min\n"
+  if boat.target is some(bar) { text += "target {bar} bar\n" }
   for at, edit bank in named.banks {
     bank.name = "B{at}"
     rated = if bank.rated is some(bar) { "rated {bar} bar" } else { "" }
@@ -152,7 +153,7 @@ test "marking one spelling of a number overdue doesn't mark another" {
 
 test "a wrong word, unit or number is refused" {
   expect refusal("tank 1")
-    == `line 4: expected filling, sea, compressor, bank, cylinder, round or charge, but found "tank"`
+    == `line 4: expected filling, sea, compressor, target, bank, cylinder, round or charge, but found "tank"`
   expect refusal("bank A 50 L 3000 psi")
     == `line 4: expected a line such as "bank NAME 50 L 300 bar [rated 300 bar]"`
   expect refusal("bank A 11.15 L 300 bar")
@@ -329,4 +330,31 @@ test "a round has to follow a charge as needed, before any other charge or the e
     == "line 4: a round has to follow this charge, before the one on line 6"
   expect refusal("charge as needed\ncylinder 2 {tank}\n{round}")
     == "line 5: cylinder 2 isn't in a round"
+}
+
+test "a target is optional, and is from 1 to 500 bar" {
+  expect read_boat(settings).target == none
+  expect read_boat(settings + "target 1 bar").target == 1
+  expect read_boat(settings + "TARGET 180.5 Bar").target == 180.5
+  expect read_boat(settings + "target 500 bar").target == 500
+  expect refusal("target {each("-200", "0", "0.9", "500.1")} bar")
+    == "line 4: a target has to be from 1 to 500 bar"
+}
+
+test "a target that's badly formed, or a second one, is refused" {
+  expect refusal(each("target", "target 200", "target 2900 psi", "target 200 bar overdue"))
+    == `line 4: expected a line such as "target 200 bar"`
+  expect refusal("target 200.05 bar")
+    == `line 4: expected a number with at most one decimal place, but found "200.05"`
+  expect refusal("target 200 bar\ntarget 200 bar") == "line 5: target is listed twice"
+  expect refusal("target 200 bar\nround a\ncylinder 1 {tank}\ntarget 190 bar")
+    == "line 7: target is listed twice"
+}
+
+test "a target may stand anywhere in a day, and doesn't end a round" {
+  lines = (settings + "charge as needed\nround a\ncylinder 1 {tank}\ncylinder 2 {tank}").lines()
+  plain = read_day(lines.join("\n"))
+  at = each(0..=lines.size)
+  expect read_day((lines[..at] + ["target 200 bar"] + lines[at..]).join("\n"))
+    == Day { ..plain, boat: Boat { ..plain.boat, target: 200 } }
 }
