@@ -107,7 +107,7 @@ fn Crew.follow_round(edit self, edit page: Page, cylinders: [Cylinder]) -> Total
 }
 
 // The highest reading on deck that's within the rating both there and in the sea.
-fn Crew.stop(self, cylinder: Cylinder) -> Bar {
+fn Crew.safe(self, cylinder: Cylinder) -> Bar {
   most = min(density_at(@deck, F64(cylinder.rated)), density_at(@sea, F64(cylinder.rated)))
   var safe = 0, too_high = cylinder.rated.units + 1
   while safe + 1 < too_high {
@@ -120,6 +120,23 @@ fn Crew.stop(self, cylinder: Cylinder) -> Bar {
   }
 
   Bar.units(safe)
+}
+
+// The lowest reading on deck that gives the target in the sea, or the safe one if none below does.
+fn Crew.stop(self, cylinder: Cylinder) -> Bar {
+  target = @boat.target else return @safe(cylinder)
+  promised = density_at(@sea, F64(target))
+  var too_low = -1, enough: Int = @safe(cylinder).units
+  while too_low + 1 < enough {
+    tenths = (too_low + enough) / 2
+    if density_at(@deck, F64(Bar.units(tenths))) >= promised {
+      enough = tenths
+    } else {
+      too_low = tenths
+    }
+  }
+
+  Bar.units(enough)
 }
 
 // The moles that would bring a cylinder to its stop, or none if it's full.
@@ -135,14 +152,16 @@ fn Crew.read_warnings(self, edit page: Page) {
       page.read("DO NOT FILL cylinder {it.name}: it's overdue for testing.")
     }
 
-    if it.pressure > @stop(it) {
-      page.read("WARNING: cylinder {it.name} is already above its safe {@stop(it)} bar.")
+    if it.pressure > @safe(it) {
+      page.read("WARNING: cylinder {it.name} is already above its safe {@safe(it)} bar.")
     }
   }
 
   if @boat.sea > @boat.filling {
     page.read("The sea is warmer than the filling, so fills stop below the rated pressure.")
   }
+
+  if @boat.target is some(target) { page.read("Filling to give {target} bar in the sea.") }
 }
 
 fn Crew.follow_checklist(edit self, edit page: Page) {

@@ -52,6 +52,14 @@ pub fn Isotherm.reading(self, density: Density) -> Pressure {
   Bar.units(@densities.partition_point(it => it <= density) - 1 + vacuum_tenths)
 }
 
+// The lowest reading at which the air is at least this dense.
+pub fn Isotherm.reading_rounded_up(self, density: Density) -> Pressure {
+  require density <= @density(1000)
+  claim every pressure: Pressure { (pressure >= result) == (@density(pressure) >= density) }
+
+  Bar.units(@densities.partition_point(it => it < density) + vacuum_tenths)
+}
+
 pub proof fn denser_air_has_more_pressure(isotherm: Isotherm, a: Pressure, b: Pressure) {
   claim (a < b) == (isotherm.density(a) < isotherm.density(b))
 }

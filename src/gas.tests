@@ -10,6 +10,12 @@ test "a reading is rounded down" {
   expect warm.reading(0) == -1
 }
 
+test "a reading can be rounded up instead" {
+  expect warm.reading_rounded_up(warm.density(232) - 1) == 232
+  expect warm.reading_rounded_up(warm.density(232)) == 232
+  expect warm.reading_rounded_up(warm.density(232) + 1) == 232.1
+}
+
 test "300 bar holds about 1.4 times the air of 200 bar, and not 1.5 times" {
   ratio = F64(warm.density(300)) / F64(warm.density(200))
   expect 1.39 < ratio < 1.41

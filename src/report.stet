@@ -3,7 +3,7 @@ import unicode
 import ./gas { Pressure }
 import ./instruction { Instruction, instructions_for }
 import ./plan { Plan, ends_as_stepped, is_safe }
-import ./station { Station }
+import ./station { Station, safe_pressure }
 import ./summary { Row, bank_readings, compressor_minutes, summarize }
 
 pub fn report(station: Station, plan: Plan) -> Text {
@@ -23,19 +23,22 @@ pub fn report(station: Station, plan: Plan) -> Text {
 
 fn warnings(station: Station) -> Text {
   var text = ""
-  for at, cylinder in station.boat.cylinders {
+  for cylinder in station.boat.cylinders {
     if cylinder.is_overdue {
       text += "DO NOT FILL cylinder {cylinder.name}: it's overdue for testing.\n"
     }
 
-    if cylinder.pressure > station.stops[at] {
-      text += "WARNING: cylinder {cylinder.name} is already above its safe {station.stops[at]} bar.\n"
+    safe = safe_pressure(station.filling, station.sea, cylinder.rated)
+    if cylinder.pressure > safe {
+      text += "WARNING: cylinder {cylinder.name} is already above its safe {safe} bar.\n"
     }
   }
 
   if station.boat.sea > station.boat.filling {
     text += "The sea is warmer than the filling, so fills stop below the rated pressure.\n"
   }
+
+  if station.boat.target is some(target) { text += "Filling to give {target} bar in the sea.\n" }
 
   text
 }

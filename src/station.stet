@@ -1,5 +1,5 @@
 // The boat's sheet in terms of air: what each vessel starts with, and where each fill has to stop.
-import ./boat { Boat, Cylinder, Rating }
+import ./boat { Boat, Cylinder, Rating, Target }
 import ./gas { Density, Isotherm, Pressure }
 import ./valve { Vessel }
 
@@ -17,7 +17,8 @@ pub type Station {
   claim every at, cylinder in @boat.cylinders {
     every pressure: Pressure {
       (pressure <= @stops[at])
-        == is_within(@filling, @sea, @filling.density(pressure), cylinder.rated)
+        == (is_within(@filling, @sea, @filling.density(pressure), cylinder.rated)
+          and is_within_target(@filling, @sea, @filling.density(pressure), @boat.target))
     }
   }
   // The page's "Never go above" and "Top up to" are never over the rating.
@@ -28,13 +29,39 @@ pub spec fn is_within(filling: Isotherm, sea: Isotherm, density: Density, rated:
   density <= filling.density(rated) and density <= sea.density(rated)
 }
 
+// Air at this density isn't past any reading on deck that gives the target in the sea.
+pub spec fn is_within_target(
+  filling: Isotherm,
+  sea: Isotherm,
+  density: Density,
+  target: Target?,
+) -> Bool {
+  promised = target else return true
+  every pressure: Pressure {
+    if filling.density(pressure) >= sea.density(promised) { density <= filling.density(pressure) }
+  }
+}
+
 // The highest safe reading during the fill. It's below the rating only if the sea is the warmer.
-fn stop_pressure(filling: Isotherm, sea: Isotherm, rated: Rating) -> Pressure {
+pub fn safe_pressure(filling: Isotherm, sea: Isotherm, rated: Rating) -> Pressure {
   claim every pressure: Pressure {
     (pressure <= result) == is_within(filling, sea, filling.density(pressure), rated)
   }
 
   filling.reading(min(filling.density(rated), sea.density(rated)))
+}
+
+// A fill stops at the lowest reading that gives the target in the sea, unless that isn't safe.
+fn stop_pressure(filling: Isotherm, sea: Isotherm, rated: Rating, target: Target?) -> Pressure {
+  claim every pressure: Pressure {
+    (pressure <= result)
+      == (is_within(filling, sea, filling.density(pressure), rated)
+        and is_within_target(filling, sea, filling.density(pressure), target))
+  }
+
+  safe = safe_pressure(filling, sea, rated)
+  promised = target else return safe
+  min(safe, filling.reading_rounded_up(sea.density(promised)))
 }
 
 pub fn Station.new(take boat: Boat) -> Station {
@@ -46,7 +73,7 @@ pub fn Station.new(take boat: Boat) -> Station {
   filling = Frozen.of(Isotherm(boat.filling))
   sea = Frozen.of(Isotherm(boat.sea))
   banks = boat.banks.map(bank => filling.density(bank.pressure))
-  stops = boat.cylinders.map(cylinder => stop_pressure(filling, sea, cylinder.rated))
+  stops = boat.cylinders.map(cylinder => stop_pressure(filling, sea, cylinder.rated, boat.target))
   Station { boat, filling, sea, banks, stops }
 }
 
@@ -55,7 +82,7 @@ pub fn Station.later(self, banks: [Density], cylinders: [Cylinder]) -> Station {
   require banks.size == @boat.banks.size
   claim result.boat == Boat { ..@boat, cylinders } and result.banks == banks
 
-  stops = cylinders.map(cylinder => stop_pressure(@filling, @sea, cylinder.rated))
+  stops = cylinders.map(cylinder => stop_pressure(@filling, @sea, cylinder.rated, @boat.target))
   Station { boat: Boat { ..copy @boat, cylinders }, filling: @filling, sea: @sea, banks, stops }
 }
 

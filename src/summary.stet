@@ -3,7 +3,7 @@ import ./air { Air }
 import ./boat { LitersPerMinute }
 import ./gas { Density, Pressure }
 import ./plan { Plan, bank_after, cylinder_after, ends_as_stepped }
-import ./station { Station, is_within }
+import ./station { Station, is_within, is_within_target }
 
 // A compressor is rated in liters of free air, at 20 °C and one standard atmosphere.
 pub const free_air: Density =
@@ -37,7 +37,8 @@ pub fn summarize(station: Station, plan: Plan) -> List<Row> {
       }
   }
 
-  // A cylinder is short just when it could safely be filled to a higher reading.
+  // A cylinder is short just when it could safely be filled to a higher reading, without passing
+  // the one that the target needs.
   claim every row in result {
     (row.status is :short) == any pressure: Pressure {
       station.filling.density(pressure) > row.density
@@ -46,6 +47,12 @@ pub fn summarize(station: Station, plan: Plan) -> List<Row> {
           station.sea,
           station.filling.density(pressure),
           station.boat.cylinders[row.cylinder].rated,
+        )
+        and is_within_target(
+          station.filling,
+          station.sea,
+          station.filling.density(pressure),
+          station.boat.target,
         )
     }
   }
