@@ -1,6 +1,6 @@
 import ./boat { Bank, Boat, Cylinder, Event, Gauge, Listing, Minutes, Rating, Round }
 import ./crew { follow_day }
-import ./helpers { random_day }
+import ./helpers { UsualTarget, random_day, with_target }
 import ./schedule { plan_day }
 import ./valve { Volume }
 
@@ -11,6 +11,10 @@ test "following a day's page keeps the rules and gives the figures that it shows
 }
 
 test "the same holds on a boat of a real size" { plan_and_follow(random_day(each(0..5), 6, 30)) }
+
+test "the same holds with a target" (seed: u16, target: UsualTarget) {
+  plan_and_follow(with_target(random_day(seed, seed % 5, seed % 9), target))
+}
 
 // What a day's sheet can say, apart from its names. A round lists the first so many cylinders.
 type Turn =

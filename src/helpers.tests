@@ -1,5 +1,5 @@
 import random
-import ./boat { Boat, Day }
+import ./boat { Boat, Day, Target }
 import ./sheet
 import ./station { Station }
 
@@ -64,4 +64,11 @@ pub fn random_day(seed: Int, bank_count: Size, cylinder_count: Size) -> Day {
 
   if rng.chance(0.3) { text += "charge {rng.between(1, 200)} min\n" }
   read_day(text)
+}
+
+// Such a target is within some of the generated cylinders' ratings, and beyond others.
+pub type UsualTarget = Target where 150 <= it <= 240
+
+pub fn with_target(day: Day, target: Target) -> Day {
+  Day { ..day, boat: Boat { ..day.boat, target } }
 }

@@ -829,3 +829,14 @@ test "a target holds for every round of a day, and a charge as needed counts to 
 
   expect_page(input, page)
 }
+
+test "a cylinder whose rating doesn't allow the target is filled as it would be without one"
+    with scenarios {
+  rack = "bank A 50 L 300 bar\ncylinder 1 12 L 50 bar rated 200 bar\n"
+  with_tool(() => {
+    plain = run_command("", input: settings + rack).stdout
+    expect plain.contains("STOP and close at 200.0 bar") and plain.contains("1 full, 0 short.")
+    expect run_command("", input: settings + rack + "target 200 bar")
+      == CommandResult { stdout: "Filling to give 200.0 bar in the sea.\n\n" + plain }
+  })
+}

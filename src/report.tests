@@ -2,7 +2,7 @@ import ./air { Air }
 import ./boat { Boat }
 import ./crew { Tank, density_at, expect_reading, follow, number }
 import ./gas { Temperature }
-import ./helpers { random_station, read_boat, station_of }
+import ./helpers { UsualTarget, random_station, read_boat, station_of }
 import ./search { best_plan }
 
 type BankCount = Size where it <= 5
@@ -40,6 +40,22 @@ test "rounding doesn't build up over many steps" {
 test "the same holds on a boat of a real size" {
   station = random_station(each(0..5), 6, 30)
   follow(station.boat, report(station, best_plan(station, work: 20_000)))
+}
+
+test "the same holds with a target that a boat might promise" (seed: u16, target: UsualTarget) {
+  station = Station(Boat { ..random_station(seed, 1 + seed % 5, seed % 13).boat, target })
+  follow(station.boat, report(station, best_plan(station, work: 5_000)))
+}
+
+test "a cylinder is full from the target's reading up, and is only warned about past its rating" {
+  pressure = each("208.5", "208.6", "208.7", "232", "232.1")
+  station = station_of([
+    "target 200 bar",
+    "bank A 50 L {each(100, 300)} bar",
+    "cylinder 1 12 L {pressure} bar rated 232 bar {each("", "overdue")}",
+  ])
+
+  follow(station.boat, report(station, best_plan(station, work: 0)))
 }
 
 // The stop is 222.9 bar when filling at 18 °C, and the rating from 26 °C up.
@@ -147,6 +163,14 @@ test "however warm or cool the banks are, doing as the page says overfills no cy
 
 test "nor does it on any sheet that can be entered" (boat: Boat, banks_at: Temperature) {
   expect_no_overfill(named_station(boat), banks_at)
+}
+
+test "nor with a target that a boat might promise" (
+  seed: u16,
+  target: UsualTarget,
+  banks_at: Temperature,
+) {
+  expect_no_overfill(Station(Boat { ..random_station(seed, 3, 6).boat, target }), banks_at)
 }
 
 test "nor on a boat of a real size, with the coldest, the hottest or ordinary banks" {

@@ -1,5 +1,5 @@
 import ./boat { Minutes }
-import ./helpers { random_day, read_day, settings, station_of }
+import ./helpers { UsualTarget, random_day, read_day, settings, station_of, with_target }
 
 // How many cylinders are full in the round after event `at`, if these charges take that one's
 // place.
@@ -34,6 +34,10 @@ test "a charge as needed fills as many as full banks would, and a minute less do
 
 test "the same holds on a boat of a real size" {
   expect_just_enough(random_day(each(0..3), 4, 19), work: 20_000)
+}
+
+test "the same holds with a target" (seed: u16, target: UsualTarget) {
+  expect_just_enough(with_target(random_day(seed, 1 + seed % 3, 2 + seed % 7), target), work: 2_000)
 }
 
 test "whatever the guess, the time is the one that trying each in turn would find" {

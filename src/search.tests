@@ -168,6 +168,14 @@ test "with 24 cylinders and 4 banks, it does as well as any order of each" {
     <= best_in_turn(station, orders([0, 1, 2], others: positions(24)[3..]))
 }
 
+test "four banks that fill 13 of twenty cylinders can give 17 the 200 bar that's promised" {
+  banks = List.filled_by(4, at => "bank {at} 50 L 300 bar")
+  cylinders = List.filled_by(20, at => "cylinder {at} 12 L 50 bar rated 232 bar")
+  (setting, full) = each(("", 13), ("target 200 bar", 17))
+  station = station_of([setting, (banks + cylinders).join("\n")])
+  expect score(station, best_plan(station)).0 == 20 - full
+}
+
 test "a step that gains nothing is dropped" {
   station = station_of([
     "bank dregs 50 L 50.5 bar",
