@@ -17,8 +17,8 @@ pub data Instruction {
 }
 
 // If the valve were left open until the flow ended, with the bank at the filling temperature, the
-// cylinder would still be within its rating. This looks only at the air that the two vessels start
-// with, and not at how the step says it ends.
+// cylinder would still be within its rating and its "Never go above". This looks only at the air
+// that the two vessels start with, and not at how the step says it ends.
 spec fn is_safe_left_open(station: Station, step: Step) -> Bool {
   bank = station.boat.banks.get(step.connection.bank) else return false
   cylinder = station.boat.cylinders.get(step.connection.cylinder) else return false
@@ -27,6 +27,7 @@ spec fn is_safe_left_open(station: Station, step: Step) -> Bool {
 
   air <= station.filling.density(cylinder.rated) * volume
     and air <= station.sea.density(cylinder.rated) * volume
+    and air <= station.full_density(step.connection.cylinder) * volume
 }
 
 fn Instruction.new(station: Station, step: Step) -> Instruction {
@@ -35,7 +36,8 @@ fn Instruction.new(station: Station, step: Step) -> Instruction {
   // The reading to close at is never past "Never go above". A gauge needs no bank's temperature.
   claim result.cylinder.after <= station.stops[step.connection.cylinder]
 
-  // Only a valve that's marked STOP has to be closed in time to keep within the rating.
+  // Only a valve that's marked STOP has to be closed in time to keep within the rating and
+  // the target.
   claim match result.closing {
     :below_stop => is_safe_left_open(station, step) and result.cylinder.after == result.bank.after
     :at_stop => station.filling.density(result.cylinder.after) == step.cylinder.after

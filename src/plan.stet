@@ -1,7 +1,7 @@
 // Turns a list of connections into steps. Any list gives a safe plan, so the search that proposes
 // the connections can't break a rule.
 import ./gas { Density }
-import ./station { Station, is_within }
+import ./station { Station, is_within, is_within_target }
 import ./valve { Vessel, equalize }
 
 // A bank has to be this much denser than a cylinder to be worth opening. It's just enough for their
@@ -31,6 +31,7 @@ pub spec fn keeps_the_rules(station: Station, step: Step) -> Bool {
 
   not cylinder.is_overdue
     and is_within(station.filling, station.sea, step.cylinder.after, cylinder.rated)
+    and is_within_target(station.filling, station.sea, step.cylinder.after, station.boat.target)
     and step.cylinder.before < step.cylinder.after <= step.bank.after < step.bank.before
     and gained <= lost < gained + rounding
     and step.cylinder.after == min(step.bank.after, stop)  // It ends level, or at the stop.
@@ -146,7 +147,7 @@ pub fn carry_out(station: Station, connections: [Connection]) -> Plan {
 }
 
 // Whatever safe steps are taken, a diver gets a cylinder back with no less air than it came with.
-// It's untouched if it's overdue, and otherwise untouched or within its rating.
+// It's untouched if it's overdue, and otherwise untouched or within its rating and the target.
 pub proof fn no_cylinder_is_harmed(station: Station, steps: [Step], at: Size) {
   require is_safe(station, steps), at < station.boat.cylinders.size
 
@@ -155,7 +156,9 @@ pub proof fn no_cylinder_is_harmed(station: Station, steps: [Step], at: Size) {
   spec after = cylinder_after(station, steps, at)
   claim after >= before
   claim if after > before {
-    not cylinder.is_overdue and is_within(station.filling, station.sea, after, cylinder.rated)
+    not cylinder.is_overdue
+      and is_within(station.filling, station.sea, after, cylinder.rated)
+      and is_within_target(station.filling, station.sea, after, station.boat.target)
   }
 
   if not steps.is_empty() { no_cylinder_is_harmed(station, steps[..steps.size - 1], at) }

@@ -23,6 +23,9 @@ pub type Station {
   }
   // The page's "Never go above" and "Top up to" are never over the rating.
   claim every at, cylinder in @boat.cylinders { @stops[at] <= cylinder.rated }
+  claim every at, cylinder in @boat.cylinders {
+    keeps_the_promise(@filling, @sea, @filling.density(@stops[at]), cylinder.rated, @boat.target)
+  }
 
 // Air at this density is at or below the rated pressure, both on deck and in the sea.
 pub spec fn is_within(filling: Isotherm, sea: Isotherm, density: Density, rated: Rating) -> Bool {
@@ -39,6 +42,22 @@ pub spec fn is_within_target(
   promised = target else return true
   every pressure: Pressure {
     if filling.density(pressure) >= sea.density(promised) { density <= filling.density(pressure) }
+  }
+}
+
+// Air at this density gives at least the target in the sea, or else no higher reading is safe.
+pub spec fn keeps_the_promise(
+  filling: Isotherm,
+  sea: Isotherm,
+  density: Density,
+  rated: Rating,
+  target: Target?,
+) -> Bool {
+  promised = target else return true
+  density >= sea.density(promised) or every pressure: Pressure {
+    if filling.density(pressure) > density {
+      not is_within(filling, sea, filling.density(pressure), rated)
+    }
   }
 }
 
@@ -59,9 +78,13 @@ fn stop_pressure(filling: Isotherm, sea: Isotherm, rated: Rating, target: Target
         and is_within_target(filling, sea, filling.density(pressure), target))
   }
 
+  claim keeps_the_promise(filling, sea, filling.density(result), rated, target)
+
   safe = safe_pressure(filling, sea, rated)
   promised = target else return safe
-  min(safe, filling.reading_rounded_up(sea.density(promised)))
+  needed = filling.reading_rounded_up(sea.density(promised))
+  prove filling.reads_as(filling.density(needed), needed)
+  min(safe, needed)
 }
 
 pub fn Station.new(take boat: Boat) -> Station {

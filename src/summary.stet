@@ -3,7 +3,7 @@ import ./air { Air }
 import ./boat { LitersPerMinute }
 import ./gas { Density, Pressure }
 import ./plan { Plan, bank_after, cylinder_after, ends_as_stepped }
-import ./station { Station, is_within, is_within_target }
+import ./station { Station, is_within, is_within_target, keeps_the_promise }
 
 // A compressor is rated in liters of free air, at 20 °C and one standard atmosphere.
 pub const free_air: Density =
@@ -55,6 +55,18 @@ pub fn summarize(station: Station, plan: Plan) -> List<Row> {
           station.boat.target,
         )
     }
+  }
+
+  // A diver whose cylinder is called full gets the target, unless no higher reading would be safe.
+  claim every row in result {
+    row.status is :short
+      or keeps_the_promise(
+        station.filling,
+        station.sea,
+        row.density,
+        station.boat.cylinders[row.cylinder].rated,
+        station.boat.target,
+      )
   }
 
   var rows = List<Row>()
