@@ -39,6 +39,19 @@ check() {
 check 4 30
 check 50 10000
 
+# A target of 200 bar needs 208.6, so no step passes that, or the 207 that half are rated for.
+{ cat sheet.txt; echo 'target 200 bar'; } | "$PROGRAM" > target_plan.txt
+awk '
+  NR == FNR { if ($1 == "cylinder") stop[$2 ","] = $8 == 207 ? 207 : 208.6; next }
+  $1 == "Connect" { limit = stop[$3]; if ($(NF - 1) != limit) { print "wrong stop: " $0; exit 1 } }
+  $4 == "Open" {
+    steps++
+    if (!match($0, /close at [0-9.]+ bar/)) { print "no reading: " $0; exit 1 }
+    if (substr($0, RSTART + length("close at ")) + 0 > limit) { print "too high: " $0; exit 1 }
+  }
+  END { if (!steps) exit 1 }
+' sheet.txt target_plan.txt
+
 # Prints a day with 4 banks and $1 rounds of $2 cylinders, each after a line "charge $3". Only the
 # last round says that C1 is overdue.
 day() {
