@@ -141,6 +141,8 @@ fn threshold(station: Station, wanted: Int, most: Int, guess: Int, work: Int) ->
   while too_few + 1 < enough {
     // More air can make the search fill fewer, so only the two ends are known.
     invariant enough == most or full_after(station, enough, work) >= wanted
+
+    // The low end is a time that's been tried and falls short, once there is one.
     invariant too_few == -1 or full_after(station, too_few, work) < wanted
 
     if not (too_few < next < enough) { next = (too_few + enough) / 2 }
