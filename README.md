@@ -58,7 +58,7 @@ And here's its plan:
 - A sheet needs no end line, so one that was cut short can't always be told from a whole one. Check
   the summary and the DO NOT FILL lines against the rack.
 - A cylinder is full at its rated pressure. If the sea is warmer than the filling, it's full at the
-  lower pressure that warms to the rating. To fill one to less, enter a lower rating.
+  lower pressure that warms to the rating. To fill to less, set a target, as below.
 - Close each valve at its reading, or sooner if the air stops flowing, and before you open the next.
   That keeps the gauge within its "Never go above", however warm or cool the banks are. STOP marks
   the step that makes a cylinder full.
@@ -69,6 +69,35 @@ And here's its plan:
 
 It exits with 0 if it printed a plan, even one with short cylinders, with 1 for a mistake in the
 sheet, 2 for a wrong option or a file that can't be read, and 3 if the plan couldn't be written.
+
+## Filling to a target
+
+To give divers the pressure that they're promised, and spare the rest of the air, add this line
+anywhere on the sheet, once, with a pressure from 1 to 500 bar:
+
+    target 200 bar
+
+Each fill then stops at the lowest reading that gives at least that much in the sea. With the
+temperatures above, that's 208.6 bar, so a cylinder rated 232 bar gets lines like these:
+
+    Filling to give 200.0 bar in the sea.
+
+    ...
+    Connect cylinder 1, at 50.0 bar. Never go above 208.6 bar.
+      [ ]  1.  Open bank low   close at 129.8 bar           (bank 150.0 -> 129.8)
+      [ ]  2.  Open bank high  STOP and close at 208.6 bar  (bank 230.0 -> 209.2)
+
+    SUMMARY, in bar
+    Cylinder  Status  Rated  At 35.0 C  In the sea at 26.0 C  Top up to
+    1         full    232.0      208.6                 200.0
+
+- A cylinder is full at that reading. "Top up to", the compressor time and `charge as needed` all
+  count to it, and in a day it holds for every round.
+- A cylinder that arrives with that much or more is left alone and listed as full. It's only warned
+  about if it's above its safe pressure.
+- A target never takes a cylinder past its rating. Here, one that's rated 200 bar still stops at
+  200.0, and is listed as full, though it has only 191.8 in the sea. The summary shows that figure,
+  and there's no other warning.
 
 ## A whole day
 
@@ -119,11 +148,14 @@ charge gets a checklist, and the day ends with its totals:
 These are proved for every single sheet and each round of a day, whatever order the search proposes:
 
 - No step takes a cylinder above its rated pressure, at the filling or the sea temperature, or above
-  its "Never go above", which is the highest reading that's safe at both.
+  its "Never go above". That's the highest reading that's safe at both, or the lowest that gives the
+  target in the sea, if there's a target and that reading is lower.
+- So no step takes a cylinder past the reading that the target needs.
 - The reading at which a step says to close is never above "Never go above", and the step is marked
   STOP just when the two are the same. This doesn't depend on the banks' temperature.
 - A step ends either at "Never go above" or level with the bank. It goes without a STOP only if the
-  valve could be left open without passing the rating, starting from the planned pressures.
+  valve could be left open without passing the rating or "Never go above", starting from the planned
+  pressures.
 - In each step gas moves from the bank to the cylinder, and the bank never ends the lower of the
   two.
 - No step fills an overdue cylinder, and no cylinder ends with less air than it came with.
@@ -133,7 +165,9 @@ These are proved for every single sheet and each round of a day, whatever order 
 - None of the connections that the search settles on is left undone. By the end, its cylinder is
   overdue or full, or its bank is less than a small, fixed gap higher.
 - Every cylinder that isn't overdue has exactly one row in the summary, and an overdue one has none.
-  It's full if the steps leave it at or above its highest safe reading, and otherwise short.
+  It's full if the steps leave it at or above its "Never go above", and otherwise short.
+- A cylinder that's listed as full has at least the target in the sea, unless no higher reading
+  would be safe.
 - Each bank's "After" is what the steps leave in it, rounded down.
 - The compressor time is the fewest whole minutes that supply what the short cylinders lack.
 - Apart from its help, the command writes nothing to standard output but the page for such a plan,
@@ -164,6 +198,7 @@ The proofs stop in six places:
 - They take each step to end exactly as planned. Closing at a rounded reading leaves a little more
   in the bank, so a later valve that's left open can then pass the rating, if it was planned to end
   just under it. That's rare and slight, unless a bank has fed a cylinder far larger than itself.
+  Here and above, the same goes for the target's reading.
 - They don't say that the search proposes anything. A plan with no steps would meet them, and so
   would a charge with no lines.
 - They start from the sheet as it was read, and end at the numbers and choices that go on the page.
@@ -179,6 +214,7 @@ These are only tested:
   within 0.3% of handbook values from 250 to 350 K and up to 500 bar. Both the equation and those
   values were written from memory, and haven't been checked against their sources.
 - Reading the sheet.
+- That a sheet with no target gets the same page, word for word, as before there were targets.
 - Printing the page, including its warnings, the two pressures of each cylinder in the summary,
   each bank's "Before", the count of full and short, and a day's totals. A model of the crew follows
   the page for generated sheets and days, works out each pressure for itself, and accounts for every

@@ -18,6 +18,10 @@ import ./station { Station }
 //   cylinder 1 12 L 50 bar rated 232 bar
 //   cylinder 2 12 L 30 bar rated 232 bar overdue
 //
+// To fill only as far as gives a promised pressure in the sea, add a line such as:
+//
+//   target 200 bar
+//
 // To plan a whole day, rate every bank, and put the cylinders in rounds:
 //
 //   bank A 50 L 180 bar rated 300 bar
