@@ -198,7 +198,7 @@ The proofs stop in six places:
 - They take each step to end exactly as planned. Closing at a rounded reading leaves a little more
   in the bank, so a later valve that's left open can then pass the rating, if it was planned to end
   just under it. That's rare and slight, unless a bank has fed a cylinder far larger than itself.
-  Here and above, the same goes for the target's reading.
+  An open valve can pass the target's reading in the same way, or with a cooler bank.
 - They don't say that the search proposes anything. A plan with no steps would meet them, and so
   would a charge with no lines.
 - They start from the sheet as it was read, and end at the numbers and choices that go on the page.
