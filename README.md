@@ -136,21 +136,21 @@ charge gets a checklist, and the day ends with its totals:
   `overdue`, it's overdue all day.
 - A charge takes whole minutes, from 1 to 1440. It brings one bank at a time to its rating, starting
   with the highest reading, until the time runs out. Short cylinders are topped up separately.
-- `charge as needed` goes just before a round. It takes the fewest minutes after which that round
-  fills as many cylinders as it would with every bank at its rating. That may be none, or more than
-  a day, and it gives no thought to later rounds.
+- `charge as needed` goes just before a round. It looks for the fewest minutes after which that
+  round fills as many cylinders as it would with every bank at its rating. That may be none, or more
+  than a day, and it gives no thought to later rounds.
 - Stop each charge at its reading, and not by the clock. The plan takes the bank to be at the
   filling temperature, so one that's charged while it's cooler will read higher as it warms.
 - A bank that starts above its rating still gives air, and the day opens with a warning.
 
 ## What's proved, and what's only tested
 
-These are proved for every single sheet and each round of a day, whatever order the search proposes:
+These are proved of the plan for any sheet, and for each round of a day:
 
-- No step takes a cylinder above its rated pressure, at the filling or the sea temperature, or above
-  its "Never go above". That's the highest reading that's safe at both, or the lowest that gives the
-  target in the sea, if there's a target and that reading is lower.
-- So no step takes a cylinder past the reading that the target needs.
+- No step takes a cylinder above its rated pressure, at the filling or the sea temperature.
+- No step takes a cylinder past the reading that the target needs, which is the lowest that gives
+  the target in the sea.
+- "Never go above" is the highest reading that keeps both of those rules, and no step passes it.
 - The reading at which a step says to close is never above "Never go above", and the step is marked
   STOP just when the two are the same. This doesn't depend on the banks' temperature.
 - A step ends either at "Never go above" or level with the bank. It goes without a STOP only if the
@@ -160,10 +160,10 @@ These are proved for every single sheet and each round of a day, whatever order 
   two.
 - No step fills an overdue cylinder, and no cylinder ends with less air than it came with.
 - Each step starts from what the earlier ones left, and its readings are those pressures, rounded
-  down. A cylinder gains what its bank loses, less a rounding of under a nanomole for each liter of
-  the two. The steps never leave the boat with more air than it had before them.
-- None of the connections that the search settles on is left undone. By the end, its cylinder is
-  overdue or full, or its bank is less than a small, fixed gap higher.
+  down. A cylinder gains what its bank loses, less a rounding far too small for a gauge to show. The
+  steps never leave the boat with more air than it had before them.
+- A connection that the search chooses is only skipped if its cylinder is overdue or full, or its
+  bank is at most a few tenths of a bar higher.
 - Every cylinder that isn't overdue has exactly one row in the summary, and an overdue one has none.
   It's full if the steps leave it at or above its "Never go above", and otherwise short.
 - A cylinder that's listed as full has at least the target in the sea, unless no higher reading
@@ -185,28 +185,29 @@ And these for every day:
   lines, and is never more than the sheet gave it.
 - The time to refill the banks is the fewest whole minutes that supply what they lack of their
   ratings.
-- For the cylinders that it's given, `as needed` finds a time after which the plan fills as many as
-  after the whole time to refill, while a minute less fills fewer. That it's given the next round's
-  cylinders, and that the page shows that time, are only tested. The search isn't perfect, so a
-  still shorter time might do.
+- `as needed` tries out charging times, and picks one whose trial fills as many cylinders as with
+  the banks refilled, while a minute less fills fewer. A still shorter time might do. That the
+  trials match the next round, and that the page shows the time picked, are only tested.
 
 The proofs stop in six places:
 
-- They take the banks and cylinders to be at the filling temperature throughout. A cooler bank
-  keeps more pressure than the plan expects, so a valve that's left open can then pass the rating,
-  even one without a STOP.
+- They take the banks and cylinders to be at the filling temperature throughout.
+  - A cooler cylinder can pass its rating as it warms, even if every valve was closed at its
+    reading. One that's filled to 232 bar at 20 °C has 239 in a sea at 26 °C. A warmer cylinder has
+    less in the sea than the page shows, so it can miss the target.
+  - A cooler bank keeps more pressure than the plan expects, so a valve that's left open can pass
+    the rating or the target's reading, even one without a STOP.
 - They take each step to end exactly as planned. Closing at a rounded reading leaves a little more
-  in the bank, so a later valve that's left open can then pass the rating, if it was planned to end
+  in the bank, so a later valve that's left open can pass "Never go above", if it was planned to end
   just under it. That's rare and slight, unless a bank has fed a cylinder far larger than itself.
-  An open valve can pass the target's reading in the same way, or with a cooler bank.
-- They don't say that the search proposes anything. A plan with no steps would meet them, and so
-  would a charge with no lines.
+- They don't say that the plan fills as many cylinders as it could, or uses all the air that would
+  help. A plan with no steps would meet them, and so would a charge with no lines.
 - They start from the sheet as it was read, and end at the numbers and choices that go on the page.
   They don't cover its words or its columns.
 - They take their pressures from two tables of air's density, which are proved to be those for the
   sheet's temperatures, and checked on every run to rise with the pressure.
-- They're about runs that finish. Overflow, and a pressure beyond the tables, are checked on every
-  run, and would stop the program before it printed anything.
+- They're about runs that finish. A number that's too large, or a pressure beyond the tables, would
+  stop the program before it printed anything. That's checked on every run.
 
 These are only tested:
 
