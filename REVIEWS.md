@@ -60,3 +60,84 @@ unless it says otherwise. What happens at other temperatures was worked out with
    All 5 are filled by A2, A5, B5, B2, A3, A4, A1, B1, B3, B4, which comes back to three cylinders.
    And on 3 of the generated days, with 150 or 300 cylinders, a charge 5 to 12 minutes shorter than
    `as needed` filled as many. On one, it took 14 minutes where 2 would do.
+
+## 2027-01-08, of 691fa9e
+
+**Two bugs were found.** This review looked where the one above didn't. Its sheets have the same
+three settings, unless it says otherwise.
+
+### Bug 1: a large sheet spends its air on cylinders that can't be filled, and leaves dozens short
+
+    { printf 'filling 35 C\nsea 26 C\ncompressor 250 L/min\n'
+      for i in $(seq 8); do echo "bank B$i 450 L 300 bar"; done
+      for i in $(seq 400); do echo "cylinder $i 12 L 50 bar rated 200 bar"; done
+      for i in $(seq 401 600); do echo "cylinder $i 7 L 50 bar rated 300 bar"; done
+    } | tmp/main | tail -n 2
+
+**The right answer** is 400 full and 200 short. Without the 7 L cylinders, the program itself fills
+all 400, and that checklist works just as well with them on the rack. No bank at 300 bar can fill
+one of them. SPEC.md asks for the most cylinders, and NOTES.md puts that before the compressor's time.
+
+**The program** says "361 full, 239 short", with no warning. It gives air to all 200 of the 7 L
+cylinders before it has finished with the others. The loss grows with the sheet:
+
+| Banks at 300 bar | 12 L cylinders | 7 L cylinders | Can be filled | Are filled |
+|-|-|-|-|-|
+| 4 of 400 L | 150 | 150 | 150 | 142 |
+| 8 of 450 L | 400 | 200 | 400 | 361 |
+| 8 of 600 L | 500 | 500 | 500 | 378 |
+
+It takes a dive centre's sheet, and not one boat's: mixes like this lost nothing at up to 100
+cylinders, and up to 2 at 150. The best order isn't promised, but this is far more than is allowed
+for. README.md speaks of "one more" now and then, and NOTES.md, for hundreds of cylinders, of "steps
+that gain little" and "a little air unused".
+
+### Bug 2: an overdue cylinder is filled if its Turkish name is listed again in capitals
+
+    bank A 50 L 300 bar rated 300 bar
+    round morning
+    cylinder Yıldız 12 L 50 bar rated 200 bar overdue
+    round noon
+    cylinder YILDIZ 12 L 50 bar rated 200 bar
+
+**The right answer** is DO NOT FILL in both rounds, as for `Yildiz` and `YILDIZ`. NOTES.md says that
+a name is matched "whatever the case of its letters", and that a cylinder marked anywhere is filled
+nowhere. `YILDIZ` is `Yıldız` in capitals, both in Turkish and by Unicode's default rules. With both
+lines in one round, or on a single sheet, the sheet should be refused.
+
+**The program** says "Connect cylinder YILDIZ" and fills it, and does the same on a single sheet. It
+also fills `ALİ` when `Ali` is overdue, and `ΝΙΚΟΣ` when `Νίκος` is, though those are the capitals
+only by Turkish and Greek custom.
+
+### What else was tried
+
+- 490 boats of 12 to 150 cylinders and 2 to 24 banks of up to 414 bar, some with a target. Each was
+  run again shuffled, without a bank, and without each kind of cylinder. That filled one more on 7
+  boats, all of 80 cylinders or more, and never two.
+- 15,705 pairs of a character and its other case or its decomposed form, with the first overdue in
+  an earlier round. Only `ı` and `I` weren't matched.
+- All 1,001 temperatures, for the filling and for the sea, in a day with the largest and smallest
+  sizes and pressures. None stopped the program.
+- `charge as needed` on 60 days with small high banks and large low ones, against charges of 1 to 80
+  minutes less. One day's 366 minutes could have been 361. The slowest day took 11 s.
+- Arabic names, the word `overdue` in other names, and wrong arguments.
+
+### For the owner to decide
+
+These follow on from the seven above. None is counted as a bug, but each could hurt a user.
+
+8. **An easy round wastes the high bank to save a step, and the next round pays.** Take `bank low 100
+   L 190 bar` and `bank high 50 L 300 bar`, both rated 300, and cylinders of `12 L 50 bar rated 200
+   bar`. As one round, six are all filled. As a round of two and then one of four, only three are,
+   since the first round never opens the low bank. The owner asked for no thought for later rounds.
+   But should a round in a day spare the high bank before it shortens its checklist?
+9. **One bar on a gauge can add two hours to `as needed`.** Take `bank big 400 L 110 bar rated 200
+   bar`, `bank high 50 L 111 bar rated 300 bar`, and a round of one `12 L 50 bar rated 232 bar`. The
+   charge takes 26 min. With the high bank at 110 bar, the big one goes first, and it takes 2 h 26
+   min. The owner chose that order. Should `as needed` pass over a bank that the round can do without?
+10. **`overdue` in a round's or a bank's name marks nothing.** Cylinders under `round overdue` are
+    filled, and `bank A(overdue)` is used. README.md's "A line that has that word only in its name
+    is refused" holds only for a cylinder. Should these be refused too?
+11. **An Arabic bank name can turn its row round.** Laid out by Unicode's rules for mixed directions
+    (tried with FriBidi), the row for `bank عالي 50 L 230 bar` has its After figure under "Bank",
+    and its name under "After". The checklist and the cylinders' rows keep their order.
