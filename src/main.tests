@@ -840,3 +840,36 @@ test "a cylinder whose rating doesn't allow the target is filled as it would be 
       == CommandResult { stdout: "Filling to give 200.0 bar in the sea.\n\n" + plain }
   })
 }
+
+test "a cylinder that's overdue in the morning isn't filled at noon in Turkish capitals"
+    with scenarios {
+  input = """
+    bank A 50 L 300 bar rated 300 bar
+    round morning
+    cylinder Yıldız 12 L 50 bar rated 200 bar overdue
+    cylinder 2 12 L 60 bar rated 200 bar
+    round noon
+    cylinder YILDIZ 12 L 50 bar rated 200 bar
+    cylinder 2 12 L 70 bar rated 200 bar
+    """
+
+  with_tool(() => {
+    page = run_command("", input: settings + input).stdout
+    expect page.contains("ROUND noon\n\nDO NOT FILL cylinder YILDIZ: it's overdue for testing.\n")
+    expect page.count("Connect cylinder") == 2 and page.count("Connect cylinder 2,") == 2
+    expect page.contains("THE DAY\n2 full, 0 short.\n")
+  })
+}
+
+test "a single sheet that lists an overdue Ali again as ALİ gets no plan" with scenarios {
+  input = """
+    bank A 50 L 300 bar
+    cylinder Ali 12 L 50 bar rated 200 bar overdue
+    cylinder ALİ 12 L 50 bar rated 200 bar
+    """
+
+  with_tool(() => {
+    expect run_command("", input: settings + input)
+      == CommandResult { exit_code: 1, stderr: "cascade: line 6: cylinder ALİ is listed twice\n" }
+  })
+}
