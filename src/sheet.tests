@@ -134,6 +134,41 @@ test "no character without a shape makes a name, or tells two names apart" {
   }
 }
 
+// The name in each case, by Unicode's rules and by those of Turkish, with its accents joined to
+// their letters or typed apart.
+fn in_every_case(name: Str) -> List<Text> {
+  cases = [
+    unicode.upper(name),
+    unicode.lower(name),
+    unicode.upper(name.replace("i", "İ")),
+    unicode.lower(name.replace("I", "ı").replace("İ", "i")),
+  ]
+
+  cases.flat_map(it => [unicode.nfc(it), unicode.nfd(it)])
+}
+
+test "whatever the case of its letters, a name is the same cylinder, bank or round" {
+  accent = each("", "\u{301}", "\u{307}", "\u{323}")
+  for ends in ranges("Cased").chunks(2) {
+    for code in ends[0]..=ends[1] {
+      name = unicode.nfc("{Char.of(u32(code)) else panic("a letter is a character")}{accent}7")
+      for twin in Set.of(in_every_case(name)) { expect_same_name(name, twin) }
+    }
+  }
+}
+
+fn expect_same_name(name: Str, twin: Str) {
+  (marked, unmarked) = ("cylinder {name} {tank} overdue", "cylinder {twin} {tank}")
+  expect refusal("{marked}\n{unmarked}") == "line 5: cylinder {twin} is listed twice"
+  expect refusal("bank {name} 5 L 9 bar\nbank {twin} 5 L 9 bar")
+    == "line 5: bank {twin} is listed twice"
+  expect refusal("round {name}\nround {twin}") == "line 5: round {twin} is listed twice"
+
+  day = read_day(settings + "round a\n{marked}\nround b\n{unmarked}")
+  [:round(first), :round(second)] = day.events[..] else panic("the day has two rounds")
+  expect first.listings[0].key == second.listings[0].key
+}
+
 test "names that look different are different" {
   names = ["1", "#1", "1.", "1*", "e", "é", "مريم", "مَريم", "🐟", "🐙", "★", "⠁"]
   expect refusal(names.map(name => "bank {name} 50 L 9 bar").join("\n")) == "accepted"
