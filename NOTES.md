@@ -12,8 +12,8 @@
 
 1. No step takes a cylinder above its rated pressure, on deck or later in the sea.
 2. Through a valve, gas only moves from higher pressure to lower.
-3. A cylinder that's marked overdue for testing is never filled. In a day, one that's marked anywhere
-   is filled nowhere.
+3. A cylinder that's marked overdue for testing is never filled, whatever the case of the letters in
+   its name. In a day, one that's marked anywhere is filled nowhere.
 4. Every other cylinder appears exactly once in the summary, as full or short. The summary has each
    cylinder and bank as the steps leave it.
 5. The plan never counts on gas that isn't there: each step starts from what the steps before it
@@ -58,7 +58,8 @@
 - A sheet with any word that isn't understood gets no plan, and nor does one that names a bank or a
   round twice, or a cylinder twice in one round, whatever the case of its letters or any invisible
   characters in it.
-- Names that look different, such as 7, 07 and #7, are different cylinders.
+- In every name, i, I, ı and İ are one letter. Other names that differ, such as 7, 07 and #7, are
+  different cylinders.
 - A sheet needs no end line.
 - A name needs a visible character, and can't have a control character.
 - Lines end with LF or CR LF. A comment with any other line break inside it is refused, since it

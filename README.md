@@ -53,8 +53,9 @@ And here's its plan:
 - To mark a cylinder as overdue for testing, end its line with `overdue`. A line that has that word
   only in its name is refused. A comment marks nothing.
 - A name is one word. A comment begins with `#`, and has a line to itself.
-- Names that look different, such as 7, 07 and #7, are different cylinders. Marking one as overdue
-  doesn't protect another spelling.
+- The case of a name's letters doesn't matter, and i, I, ı and İ count as one letter. Another
+  accent, or a look-alike character such as a typographic hyphen, still makes another name, and 7,
+  07 and #7 are different cylinders too. Marking one as overdue doesn't protect another spelling.
 - A sheet needs no end line, so one that was cut short can't always be told from a whole one. Check
   the summary and the DO NOT FILL lines against the rack.
 - A cylinder is full at its rated pressure. If the sea is warmer than the filling, it's full at the

@@ -137,6 +137,11 @@ test "no character without a shape makes a name, or tells two names apart" {
 // The name in each case, by Unicode's rules and by those of Turkish, with its accents joined to
 // their letters or typed apart.
 fn in_every_case(name: Str) -> List<Text> {
+  // A Greek iota subscript becomes a letter of its own in capitals. It has to come after the
+  // accents first, or one of them would move onto that letter, and so make another name.
+  apart = unicode.nfd(name)
+  if apart != name and apart.contains("\u{345}") { return in_every_case(apart) }
+
   cases = [
     unicode.upper(name),
     unicode.lower(name),
@@ -172,6 +177,12 @@ fn expect_same_name(name: Str, twin: Str) {
 test "names that look different are different" {
   names = ["1", "#1", "1.", "1*", "e", "é", "مريم", "مَريم", "🐟", "🐙", "★", "⠁"]
   expect refusal(names.map(name => "bank {name} 50 L 9 bar").join("\n")) == "accepted"
+}
+
+test "i, I, ı and İ are one letter, but another accent or a look-alike makes another name" {
+  expect_same_name("Al{each("i", "I", "ı", "İ")}", "Al{each("i", "I", "ı", "İ")}")
+  names = ["i", "í", "ï", "iz", "iż", "A-1", "A\u{2010}1", "Νίκος", "ΝΙΚΟΣ"]
+  expect refusal(names.map(name => "cylinder {name} {tank}").join("\n")) == "accepted"
 }
 
 test "marking one spelling of a number overdue doesn't mark another" {
