@@ -75,6 +75,14 @@ test "a cylinder with overdue anywhere on its line is never one that may be fill
   }
 }
 
+test "a round or a bank that's called overdue is refused" {
+  morning = "bank A 50 L 300 bar rated 300 bar\nround morning\ncylinder 1 {tank}\n"
+  expect refusal(morning + "round overdue\ncylinder 2 {tank}")
+    == "line 7: a round's name can't say overdue, since only a cylinder's line can be marked"
+  expect refusal("bank A(Overdue) 50 L 300 bar{each("", " rated 300 bar")}\ncylinder 1 {tank}")
+    == "line 4: a bank's name can't say overdue, since only a cylinder's line can be marked"
+}
+
 test "a name may say overdue if its line does too" {
   boat = read_boat(settings + "cylinder 7(overdue) 12 L 50 bar rated 232 bar overdue")
   expect boat.cylinders.map(it => (it.name, it.is_overdue)) == [("7(overdue)", true)]
