@@ -75,6 +75,22 @@ test "a cylinder with overdue anywhere on its line is never one that may be fill
   }
 }
 
+test "on any kind of line, the word overdue either marks a cylinder or has that line refused" {
+  keyword = each(Keyword.all)
+  line = keyword.form.replace(" [overdue]", "").replace("[", "").replace("]", "")
+  word = each("overdue", "OverDue", "over\u{ad}due")
+  (before, after) = each(("", ""), (" ", " "), (" ", ""), ("", " "), ("-", ""), ("(", ")"))
+  for at in 0..=line.size {
+    text = "{line[..at]}{before}{word}{after}{line[at..]}\ncylinder last {tank}\n{settings}"
+    job = read(text) catch e {
+      expect e.message.starts_with("line 1: ")
+      continue
+    }
+
+    expect job is :single(boat) and boat.cylinders.map(it => it.is_overdue) == [true, false]
+  }
+}
+
 test "a round or a bank that's called overdue is refused" {
   morning = "bank A 50 L 300 bar rated 300 bar\nround morning\ncylinder 1 {tank}\n"
   expect refusal(morning + "round overdue\ncylinder 2 {tank}")
