@@ -50,8 +50,9 @@ And here's its plan:
 - Each line needs its units, as above. Sizes are water volumes, and pressures are gauge readings,
   which the plan takes to be at the filling temperature. A number may have one decimal place.
 - `filling`, `sea` and `compressor` are needed once each. The compressor's rate is in free air.
-- To mark a cylinder as overdue for testing, end its line with `overdue`. A line that has that word
-  only in its name is refused. A comment marks nothing.
+- To mark a cylinder as overdue for testing, end its line with `overdue`. A cylinder that has that
+  word only in its name is refused, and so is a round or a bank whose name contains it. A comment
+  marks nothing.
 - A name is one word. A comment begins with `#`, and has a line to itself.
 - The case of a name's letters doesn't matter, and i, I, ı and İ count as one letter. Another
   accent, or a look-alike character such as a typographic hyphen, still makes another name, and 7,

@@ -167,6 +167,12 @@ fn Sheet.add_line(edit self, line_number: Int, line: Str) {
     else => fail SheetError { message: "expected a line such as \"{keyword.form}\"" }
   }
 
+  if keyword is :bank | :round and says_overdue(words[1]) {
+    fail SheetError {
+      message: "a {keyword.name}'s name can't say overdue, since only a cylinder's line can be marked",
+    }
+  }
+
   if keyword is :charge { return }
   @list_once(keyword, if keyword is :bank | :cylinder | :round { words[1] } else { "" })
 }
@@ -196,9 +202,11 @@ fn Sheet.list_once(edit self, keyword: Keyword, name: Str) {
   @listed.add(key)
 }
 
+fn says_overdue(name: Str) -> Bool { as_seen(name).contains("overdue") }
+
 // A name such as 7(overdue) may be meant as the mark, so it can't go without one.
 fn is_overdue(name: Str, is_marked: Bool) -> Bool {
-  if not is_marked and as_seen(name).contains("overdue") {
+  if not is_marked and says_overdue(name) {
     fail SheetError { message: `the name says overdue, so the line has to end with "overdue"` }
   }
 
