@@ -873,3 +873,115 @@ test "a single sheet that lists an overdue Ali again as ALİ gets no plan" with 
       == CommandResult { exit_code: 1, stderr: "cascade: line 6: cylinder ALİ is listed twice\n" }
   })
 }
+
+test "each rating in the summary that can't give the target has a line, lowest first"
+    with scenarios {
+  input = """
+    filling 35 C
+    sea 26 C
+    compressor 250 L/min
+    target 200 bar
+    bank A 50 L 300 bar
+    cylinder 1 12 L 50 bar rated 200 bar
+    cylinder 2 12 L 200 bar rated 200 bar
+    cylinder 3 10 L 190 bar rated 190 bar
+    cylinder 4 12 L 210 bar rated 232 bar
+    cylinder 5 12 L 50 bar rated 150 bar overdue
+    cylinder 6 12 L 208.6 bar rated 208.6 bar
+    """
+
+  page = """
+    DO NOT FILL cylinder 5: it's overdue for testing.
+    Filling to give 200.0 bar in the sea.
+    Cylinders rated 190.0 bar can only be given 182.3 bar in the sea.
+    Cylinders rated 200.0 bar can only be given 191.8 bar in the sea.
+
+    VALVE CHECKLIST, at 35.0 C
+    Close each valve when the cylinder reads the pressure shown, or sooner if the air stops flowing.
+    Connect cylinder 1, at 50.0 bar. Never go above 200.0 bar.
+      [ ]  1.  Open bank A  STOP and close at 200.0 bar  (bank 300.0 -> 252.9)
+
+    SUMMARY, in bar
+    Cylinder  Status  Rated  At 35.0 C  In the sea at 26.0 C  Top up to
+    1         full    200.0      200.0                 191.8
+    2         full    200.0      200.0                 191.8
+    3         full    190.0      190.0                 182.3
+    4         full    232.0      210.0                 201.3
+    6         full    208.6      208.6                 200.0
+
+    Bank  Before  After
+    A      300.0  252.9
+
+    5 full, 0 short.
+    Compressor time remaining: none.
+
+    """
+
+  expect_page(input, page)
+}
+
+test "each round has those lines for its own cylinders" with scenarios {
+  input = """
+    filling 20 C
+    sea 28 C
+    compressor 250 L/min
+    target 200 bar
+    bank A 80 L 300 bar rated 300 bar
+    round dawn
+    cylinder 1 12 L 50 bar rated 200 bar
+    round dusk
+    cylinder 2 12 L 50 bar rated 232 bar
+    """
+
+  page = """
+    ROUND dawn
+
+    The sea is warmer than the filling, so fills stop below the rated pressure.
+    Filling to give 200.0 bar in the sea.
+    Cylinders rated 200.0 bar can only be given 199.9 bar in the sea.
+
+    VALVE CHECKLIST, at 20.0 C
+    Close each valve when the cylinder reads the pressure shown, or sooner if the air stops flowing.
+    Connect cylinder 1, at 50.0 bar. Never go above 192.4 bar.
+      [ ]  1.  Open bank A  STOP and close at 192.4 bar  (bank 300.0 -> 270.5)
+
+    SUMMARY, in bar
+    Cylinder  Status  Rated  At 20.0 C  In the sea at 28.0 C  Top up to
+    1         full    200.0      192.4                 199.9
+
+    Bank  Before  After
+    A      300.0  270.5
+
+    1 full, 0 short.
+    Compressor time remaining: none.
+
+    ROUND dusk
+
+    The sea is warmer than the filling, so fills stop below the rated pressure.
+    Filling to give 200.0 bar in the sea.
+
+    VALVE CHECKLIST, at 20.0 C
+    Close each valve when the cylinder reads the pressure shown, or sooner if the air stops flowing.
+    Connect cylinder 2, at 50.0 bar. Never go above 192.5 bar.
+      [ ]  1.  Open bank A  STOP and close at 192.5 bar  (bank 270.5 -> 243.1)
+
+    SUMMARY, in bar
+    Cylinder  Status  Rated  At 20.0 C  In the sea at 28.0 C  Top up to
+    2         full    232.0      192.5                 200.0
+
+    Bank  Before  After
+    A      270.5  243.1
+
+    1 full, 0 short.
+    Compressor time remaining: none.
+
+    THE DAY
+    2 full, 0 short.
+    Charging the banks: none.
+    Topping up short cylinders: none.
+    Refilling the banks afterwards: 14 min.
+
+    """
+
+  expect_page(input, page)
+}
