@@ -161,7 +161,21 @@ fn Crew.read_warnings(self, edit page: Page) {
     page.read("The sea is warmer than the filling, so fills stop below the rated pressure.")
   }
 
-  if @boat.target is some(target) { page.read("Filling to give {target} bar in the sea.") }
+  if @boat.target is some(target) { @read_promise(edit page, target) }
+}
+
+// The crew is told of every rating in the summary whose divers can't be given the target.
+fn Crew.read_promise(self, edit page: Page, target: Bar) {
+  page.read("Filling to give {target} bar in the sea.")
+  var last_rating: Bar = 0
+  for it in @boat.cylinders.sorted_by(it => it.rated) {
+    if it.is_overdue or it.rated == last_rating { continue }
+    last_rating = it.rated
+    if density_at(@deck, F64(@safe(it))) >= density_at(@sea, F64(target)) { continue }
+    given = page.read("Cylinders rated {it.rated} bar can only be given _ bar in the sea.")[0]
+    expect_reading(@sea, Tank(@deck, it.volume, @safe(it)), given)
+    expect number(given) < F64(target)
+  }
 }
 
 fn Crew.follow_checklist(edit self, edit page: Page) {
