@@ -2,11 +2,7 @@
 
 ## Open questions about the spec
 
-- What should the page say of a cylinder whose rating doesn't allow the target? Filling at 35 °C for
-  a sea at 26 °C, a target of 200 bar needs 208.6, which is too much for a cylinder rated 200 bar.
-  Rule 1 outranks the target, so that fill stops at 200.0, as it does with no target. For now the
-  cylinder is then listed as full, since nothing more may go in, and only the summary's 191.8 in the
-  sea shows that its diver gets less than was promised. Should it have a notice of its own?
+None.
 
 ## Rules that must always hold
 
@@ -67,7 +63,9 @@
 - A sheet may have pressures from 0 to 500 bar, ratings and one target from 1 to 500 bar,
   temperatures from -20 to 80 °C, sizes from 0.1 to 100,000 L, and a compressor of 1 to 100,000
   L/min.
-- The line that names the target is on every round's page, even one with nothing to connect.
+- The line that names the target is on every round's page, even one with nothing to connect. The
+  lines under it count each cylinder in that round's summary, whether it's full or short, and even
+  if it arrived above its safe pressure.
 - A bank may be rated, from 1 to 500 bar. A sheet with a `round` or `charge` line is a day, and has
   to rate every bank. On any other sheet a bank's rating changes nothing, and brings no warning.
 - Rounds and charges happen in the sheet's order. Banks and settings hold all day, wherever they

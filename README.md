@@ -98,8 +98,10 @@ temperatures above, that's 208.6 bar, so a cylinder rated 232 bar gets lines lik
 - A cylinder that arrives with that much or more is left alone and listed as full. It's only warned
   about if it's above its safe pressure.
 - A target never takes a cylinder past its rating. Here, one that's rated 200 bar still stops at
-  200.0, and is listed as full, though it has only 191.8 in the sea. The summary shows that figure,
-  and there's no other warning.
+  200.0, and is listed as full. Each such rating in the summary gets a line under "Filling to give",
+  lowest first, with what its safe reading gives in the sea:
+
+      Cylinders rated 200.0 bar can only be given 191.8 bar in the sea.
 
 ## A whole day
 
@@ -169,7 +171,8 @@ These are proved of the plan for any sheet, and for each round of a day:
 - Every cylinder that isn't overdue has exactly one row in the summary, and an overdue one has none.
   It's full if the steps leave it at or above its "Never go above", and otherwise short.
 - A cylinder that's listed as full has at least the target in the sea, unless no higher reading
-  would be safe.
+  would be safe. A rating in the summary gets a "can only be given" line just when its "Never go
+  above" doesn't give the target. The figures and the order of those lines are only tested.
 - Each bank's "After" is what the steps leave in it, rounded down.
 - The compressor time is the fewest whole minutes that supply what the short cylinders lack.
 - Apart from its help, the command writes nothing to standard output but the page for such a plan,

@@ -836,8 +836,9 @@ test "a cylinder whose rating doesn't allow the target is filled as it would be 
   with_tool(() => {
     plain = run_command("", input: settings + rack).stdout
     expect plain.contains("STOP and close at 200.0 bar") and plain.contains("1 full, 0 short.")
+    notice = "Cylinders rated 200.0 bar can only be given 191.8 bar in the sea.\n"
     expect run_command("", input: settings + rack + "target 200 bar")
-      == CommandResult { stdout: "Filling to give 200.0 bar in the sea.\n\n" + plain }
+      == CommandResult { stdout: "Filling to give 200.0 bar in the sea.\n{notice}\n" + plain }
   })
 }
 

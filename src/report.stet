@@ -4,7 +4,9 @@ import ./gas { Pressure }
 import ./instruction { Instruction, instructions_for }
 import ./plan { Plan, ends_as_stepped, is_safe }
 import ./station { Station, safe_pressure }
-import ./summary { Row, bank_readings, compressor_minutes, summarize }
+import ./summary {
+  Row, bank_readings, compressor_minutes, most_in_the_sea, ratings_below_target, summarize,
+}
 
 pub fn report(station: Station, plan: Plan) -> Text {
   proved require is_safe(station, plan.steps), ends_as_stepped(station, plan)
@@ -39,6 +41,10 @@ fn warnings(station: Station) -> Text {
   }
 
   if station.boat.target is some(target) { text += "Filling to give {target} bar in the sea.\n" }
+  for rated in ratings_below_target(station) {
+    most = most_in_the_sea(station, rated)
+    text += "Cylinders rated {rated} bar can only be given {most} bar in the sea.\n"
+  }
 
   text
 }

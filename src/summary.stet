@@ -1,9 +1,9 @@
 // How each cylinder ends up, and what's left for the compressor.
 import ./air { Air }
-import ./boat { LitersPerMinute }
+import ./boat { LitersPerMinute, Rating }
 import ./gas { Density, Pressure }
 import ./plan { Plan, bank_after, cylinder_after, ends_as_stepped }
-import ./station { Station, is_within, is_within_target, keeps_the_promise }
+import ./station { Station, is_within, is_within_target, keeps_the_promise, safe_pressure }
 
 // A compressor is rated in liters of free air, at 20 °C and one standard atmosphere.
 pub const free_air: Density =
@@ -88,6 +88,30 @@ pub fn summarize(station: Station, plan: Plan) -> List<Row> {
   }
 
   rows
+}
+
+// What a cylinder of this rating has in the sea, if it's filled to its safe reading.
+pub fn most_in_the_sea(station: Station, rated: Rating) -> Pressure {
+  station.sea.reading(station.filling.density(safe_pressure(station.filling, station.sea, rated)))
+}
+
+// The ratings in the summary that can't give the target, lowest first.
+pub fn ratings_below_target(station: Station) -> List<Rating> {
+  // A diver whose cylinder is full either gets the target, or has a rating that's listed.
+  claim every at, cylinder in station.boat.cylinders {
+    if not cylinder.is_overdue and station.boat.target is some(target) {
+      result.has(cylinder.rated) == (station.full_density(at) < station.sea.density(target))
+    }
+  }
+
+  target = station.boat.target else return []
+  var ratings = station.boat.cylinders
+    .filter(it => not it.is_overdue and most_in_the_sea(station, it.rated) < target)
+    .map(it => it.rated)
+
+  ratings.sort()
+  ratings.dedup()
+  ratings
 }
 
 // What each bank's gauge reads after the last step.
