@@ -97,6 +97,18 @@ test "no air is spent on a cylinder that can't be filled, if it would fill anoth
   expect summarize(station, best_plan(station)).map(row => row.status) == [:short, :full]
 }
 
+test "a large sheet fills all that it can, and the cylinders that it can't get what's left" {
+  set_time_limit(120s)
+  (liters, fillable, others) = each((450, 400, 200), (600, 500, 500))
+  lines = List.filled_by(8, at => "bank {at} {liters} L 300 bar")
+    + List.filled_by(fillable, at => "cylinder {at} 12 L 50 bar rated 200 bar")
+    + List.filled_by(others, at => "cylinder small{at} 7 L 50 bar rated 300 bar")
+  station = station_of([lines.join("\n")])
+  plan = best_plan(station)
+  expect score(station, plan).0 == others
+  expect plan.banks.all(bank => station.filling.reading(bank.density) < 60)
+}
+
 test "it's never worse than the plain cascade, however little it may search" (
   seed: Int,
   work: u16,
