@@ -1,4 +1,4 @@
-import ./boat { Boat }
+import ./boat { Boat, Cylinder }
 import ./helpers { random_station, real_station, station_of }
 
 // The number of short cylinders, and the compressor's minutes. It's kept apart from the search's
@@ -107,6 +107,41 @@ test "a large sheet fills all that it can, and the cylinders that it can't get w
   plan = best_plan(station)
   expect score(station, plan).0 == others
   expect plan.banks.all(bank => station.filling.reading(bank.density) < 60)
+}
+
+// Puts each of these cylinders at its place on the sheet, if no bank starts above its stop, and
+// counts the full ones after each. Little work makes a small sheet as hard as a large one.
+fn expect_none_is_lost(station: Station, others: [(u8, Cylinder)], work: Int) {
+  var boat = station.boat, full = full_count(station, work)
+  for (place, cylinder) in others {
+    stop = station.later(station.banks, [cylinder]).stops[0]
+    if boat.banks.any(bank => bank.pressure > stop) { continue }
+    boat.cylinders.insert(place % (boat.cylinders.size + 1), cylinder)
+    now_full = full_count(station.later(station.banks, boat.cylinders), work)
+    expect now_full >= full
+    full = now_full
+  }
+}
+
+fn full_count(station: Station, work: Int) -> Int {
+  summarize(station, best_plan(station, work)).count(row => row.status is :full)
+}
+
+test "cylinders that no bank starts high enough for never cost a real boat a full one" (
+  seed: u16,
+  work: u16,
+) {
+  guests = random_station(Int(seed) + 1, 0, 8).boat.cylinders
+  others = guests.map(it => (u8.wrap(it.pressure.units), Cylinder { ..it, rated: 400 }))
+  expect_none_is_lost(real_station(seed), others, work)
+}
+
+test "nor do they on any sheet that can be entered" (
+  boat: Boat,
+  others: List<(u8, Cylinder)>,
+  work: u8,
+) {
+  expect_none_is_lost(Station(boat), others, Int(work) * 10)
 }
 
 test "it's never worse than the plain cascade, however little it may search" (
