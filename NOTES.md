@@ -27,7 +27,8 @@ None.
     and charges before it left in the banks.
 11. No step takes a cylinder past the reading that the target needs, which is the lowest at the
     filling temperature that gives at least the target in the sea.
-12. A sheet with no target gets the page that it got before there were targets.
+12. Adding cylinders that no bank starts high enough to fill never lowers the number that a single
+    sheet fills.
 
 ## Other rules that a user would notice
 
@@ -43,6 +44,10 @@ None.
   more changes of hose would bring. Only air that's left at the end may go to an earlier cylinder.
 - The best plan fills the most cylinders, then leaves the least for the compressor, and then has the
   fewest steps. So leftover air goes into short cylinders, unless a step wouldn't save a minute.
+- A bank starts high enough for a cylinder if it's above that cylinder's "Never go above". How many
+  are filled is settled without the cylinders that have no such bank. Those then get the air that
+  can be spared, and an order that happens to fill one more with them in it is passed over, to keep
+  rule 12.
 - A bank isn't opened if it's within a few tenths of a bar of the cylinder.
 - The same sheet always gives the same plan. The search does a fixed amount of work, so with
   hundreds of cylinders it's less thorough, and may leave in steps that gain little, or leave a

@@ -220,7 +220,9 @@ These are only tested:
   within 0.3% of handbook values from 250 to 350 K and up to 500 bar. Both the equation and those
   values were written from memory, and haven't been checked against their sources.
 - Reading the sheet.
-- That a sheet with no target gets the same page, word for word, as before there were targets.
+- That adding cylinders which no bank starts high enough to fill never lowers the number that a
+  single sheet fills, and that they get the air that's left. The number is settled by a search that
+  isn't shown them.
 - Printing the page, including its warnings, the two pressures of each cylinder in the summary,
   each bank's "Before", the count of full and short, and a day's totals. A model of the crew follows
   the page for generated sheets and days, works out each pressure for itself, and accounts for every

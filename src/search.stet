@@ -55,27 +55,27 @@ fn Order.vary(edit self, edit rng: Rng) {
 // short cylinder is nearest to full, and only the second minds the total that's missing.
 type Stage = fill_one_more | spare_the_compressor
 
-// Lower is better. The first part is the number of short cylinders.
+// How far the number of short cylinders is from the aim, which is 0 until that number is settled.
+fn miss(rows: [Row], aim: Int) -> Int { (rows.count(row => row.status is :short) - aim).abs() }
+
+// Lower is better. The first part is the miss.
 type Cost = (Int, i128, i128)
 
-fn cost(station: Station, order: Order, stage: Stage) -> Cost {
+fn cost(station: Station, order: Order, stage: Stage, aim: Int = 0) -> Cost {
   plan = carry_out(station, order.connections())
   rows = summarize(station, plan)
-  short = rows.count(row => row.status is :short)
 
   match stage {
-    :fill_one_more => (short, least_missing(station, rows), total_missing(rows))
-    :spare_the_compressor => (short, total_missing(rows), plan.steps.size)
+    :fill_one_more => (miss(rows, aim), least_missing(rows), total_missing(rows))
+    :spare_the_compressor => (miss(rows, aim), total_missing(rows), plan.steps.size)
   }
 }
 
-// The least that's missing from a short cylinder, among those that some bank starts high enough
-// for.
-fn least_missing(station: Station, rows: [Row]) -> Int {
+// The least that's missing from a short cylinder.
+fn least_missing(rows: [Row]) -> Int {
   var least = Int.max_value()
   for row in rows {
-    can_be_filled = station.banks.any(density => density > station.full_density(row.cylinder))
-    if row.status is :short and can_be_filled { least = min(least, row.missing) }
+    if row.status is :short { least = min(least, row.missing) }
   }
 
   least
@@ -83,20 +83,20 @@ fn least_missing(station: Station, rows: [Row]) -> Int {
 
 // Late acceptance hill climbing: a varied order is kept if it's no worse than the current one, or
 // than the one of some rounds ago. That lets the search leave a local optimum.
-fn improve(station: Station, take start: Order, stage: Stage, work: Int) -> Order {
+fn improve(station: Station, take start: Order, stage: Stage, work: Int, aim: Int = 0) -> Order {
   if start.cylinders.is_empty() or start.banks.is_empty() { return start }
   work_per_round = (station.boat.cylinders.size + 1) * (start.banks.size + 1)
   rounds = min(work / work_per_round, 200 * (start.cylinders.size + start.banks.size).pow(2))
 
   var rng = random.new(0)
-  var current = start, current_cost = cost(station, current, stage)
+  var current = start, current_cost = cost(station, current, stage, aim)
   var best = copy current, best_cost = current_cost
   var history = List.filled(1 + rounds / 200, current_cost)
   for round in 0..rounds {
     var varied = copy current
     varied.vary(edit rng)
     if rng.chance(0.3) { varied.vary(edit rng) }
-    varied_cost = cost(station, varied, stage)
+    varied_cost = cost(station, varied, stage, aim)
     edit earlier_cost = history[round % history.size]
     if varied_cost <= max(current_cost, earlier_cost) {
       current = varied
@@ -113,22 +113,22 @@ fn improve(station: Station, take start: Order, stage: Stage, work: Int) -> Orde
   best
 }
 
-// The number of short cylinders, and the compressor's minutes.
-fn outcome(station: Station, plan: Plan) -> (Int, Int) {
+// The miss, and the compressor's minutes.
+fn outcome(station: Station, plan: Plan, aim: Int) -> (Int, Int) {
   proved require ends_as_stepped(station, plan)
 
   rows = summarize(station, plan)
-  (rows.count(row => row.status is :short), compressor_minutes(rows, station.boat.compressor))
+  (miss(rows, aim), compressor_minutes(rows, station.boat.compressor))
 }
 
 // Drops each step that neither fills a cylinder nor saves the compressor a minute. It starts with
 // the last, where the banks have least to give. Dropping a step can make a later one useless, or
 // leave air that's worth a new step at the end. So it goes on until nothing changes, or its work is
 // used up.
-fn trim(station: Station, plan: Plan, work: Int) -> List<Connection> {
+fn trim(station: Station, plan: Plan, work: Int, aim: Int = 0) -> List<Connection> {
   proved require ends_as_stepped(station, plan)
 
-  var kept = plan.steps.map(step => step.connection), best = outcome(station, plan)
+  var kept = plan.steps.map(step => step.connection), best = outcome(station, plan, aim)
   var tries_left = work / (kept.size + plan.cylinders.size + plan.banks.size + 1)
   loop {
     size_before = kept.size
@@ -136,7 +136,7 @@ fn trim(station: Station, plan: Plan, work: Int) -> List<Connection> {
     tries_left -= tries
     for at in reverse size_before - tries..size_before {
       dropped = kept.remove(at)
-      without = outcome(station, carry_out(station, kept))
+      without = outcome(station, carry_out(station, kept), aim)
       if without <= best { best = without } else { kept.insert(at, dropped) }
     }
 
@@ -147,7 +147,7 @@ fn trim(station: Station, plan: Plan, work: Int) -> List<Connection> {
     for connection in leftovers(station, carry_out(station, kept)).first_items(tries_left) {
       tries_left -= 1
       kept.push(connection)
-      longer = outcome(station, carry_out(station, kept))
+      longer = outcome(station, carry_out(station, kept), aim)
       if longer < best { best = longer } else { kept.pop() }
     }
 
@@ -171,16 +171,58 @@ fn leftovers(station: Station, plan: Plan) -> List<Connection> {
   connections
 }
 
+// The second stage. If `fullest` fills no more than the plain cascade, it may only leave more for
+// the compressor, so this starts from the better of the two.
+fn spare_the_compressor(station: Station, fullest: Order, work: Int, aim: Int = 0) -> Order {
+  plain = cascade(station)
+  is_gain = cost(station, fullest, :spare_the_compressor, aim)
+    < cost(station, plain, :spare_the_compressor, aim)
+  improve(station, if is_gain { fullest } else { plain }, :spare_the_compressor, work, aim)
+}
+
+// Some bank starts above the cylinder's stop.
+fn is_in_reach(station: Station, cylinder: Size) -> Bool {
+  station.banks.any(density => density > station.full_density(cylinder))
+}
+
+// Gives the cylinders that are out of reach what air the others can spare. `found` is the search's
+// order for those others, and `filling` is the connections that were kept of it.
+fn share_the_rest(
+  station: Station,
+  found: Order,
+  filling: [Connection],
+  work: Int,
+) -> List<Connection> {
+  plain = cascade(station)
+  rest = Order { ..plain, cylinders: plain.cylinders.filter(at => not is_in_reach(station, at)) }
+  if rest.cylinders.is_empty() { return filling }
+  served_last = carry_out(station, filling + rest.connections())
+
+  // Even an order that fills one more is passed over. With another such cylinder on the sheet the
+  // search could miss that order, and so fill fewer.
+  aim = summarize(station, served_last).count(row => row.status is :short)
+
+  // Serving them earlier may save the compressor some time. That's worth less work than a stage.
+  longer = Order { ..found, cylinders: found.cylinders + rest.cylinders }
+  order = spare_the_compressor(station, longer, work / 4, aim)
+  mixed = carry_out(station, order.connections())
+  is_as_good = outcome(station, mixed, aim) <= outcome(station, served_last, aim)
+  trim(station, if is_as_good { mixed } else { served_last }, work, aim)
+}
+
+// How many cylinders are filled is settled on a sheet that has only those in reach, so the others
+// can't change it, even by using up the search's work or its random numbers.
 pub fn best_plan(station: Station, work: Int = work_per_stage) -> Plan {
   claim is_safe(station, result.steps)
   claim ends_as_stepped(station, result)
 
-  plain = cascade(station)
-  fullest = improve(station, plain, :fill_one_more, work)
+  places = positions(station.boat.cylinders.size).filter(at => is_in_reach(station, at))
+  in_reach = station.later(station.banks, places.map(at => station.boat.cylinders[at]))
+  fullest = improve(in_reach, cascade(in_reach), :fill_one_more, work)
+  order = spare_the_compressor(in_reach, fullest, work)
+  trimmed = trim(in_reach, carry_out(in_reach, order.connections()), work)
 
-  // If the first stage filled no more, it may only have left more for the compressor.
-  is_gain =
-    cost(station, fullest, :spare_the_compressor) < cost(station, plain, :spare_the_compressor)
-  order = improve(station, if is_gain { fullest } else { plain }, :spare_the_compressor, work)
-  carry_out(station, trim(station, carry_out(station, order.connections()), work))
+  found = Order { ..order, cylinders: order.cylinders.map(at => places[at]) }
+  filling = trimmed.map(it => Connection { ..it, cylinder: places[it.cylinder] })
+  carry_out(station, share_the_rest(station, found, filling, work))
 }

@@ -1,5 +1,6 @@
 import ./boat { Boat, Cylinder }
 import ./helpers { random_station, real_station, station_of }
+import ./summary { minutes_to_deliver }
 
 // The number of short cylinders, and the compressor's minutes. It's kept apart from the search's
 // own `outcome`, so that a slip there can't change the judge too.
@@ -106,7 +107,12 @@ test "a large sheet fills all that it can, and the cylinders that it can't get w
   station = station_of([lines.join("\n")])
   plan = best_plan(station)
   expect score(station, plan).0 == others
-  expect plan.banks.all(bank => station.filling.reading(bank.density) < 60)
+
+  // What any bank could still give a short cylinder is less than the compressor gives in a minute.
+  highest = plan.banks.map(bank => bank.density).max() else panic("there are banks")
+  for it in plan.cylinders[fillable..] {
+    expect minutes_to_deliver((highest - it.density) * it.volume.units, 250) <= 1
+  }
 }
 
 // Puts each of these cylinders at its place on the sheet, if no bank starts above its stop, and
