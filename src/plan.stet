@@ -113,6 +113,7 @@ pub fn carry_out(station: Station, connections: [Connection]) -> Plan {
   var banks = List.filled_by(station.boat.banks.size, at => station.bank_at_start(at))
   var cylinders = List.filled_by(station.boat.cylinders.size, at => station.cylinder_at_start(at))
   var steps = List<Step>()
+  steps.reserve(connections.size)
   for done, connection in connections {
     // The steps so far are safe, and each vessel is as they left it.
     invariant is_safe(station, steps)

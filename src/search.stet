@@ -14,6 +14,7 @@ data Order { cylinders: List<Size>, banks: List<Size> }
 
 fn Order.connections(self) -> List<Connection> {
   var connections = List<Connection>()
+  connections.reserve(@cylinders.size * @banks.size)
   for cylinder in @cylinders {
     for bank in @banks { connections.push(Connection { bank, cylinder }) }
   }
@@ -93,6 +94,8 @@ fn improve(station: Station, take start: Order, stage: Stage, work: Int, aim: In
   var best = copy current, best_cost = current_cost
   var history = List.filled(1 + rounds / 200, current_cost)
   for round in 0..rounds {
+    if stage is :fill_one_more and best_cost.0 == 0 { break }  // They're all full.
+
     var varied = copy current
     varied.vary(edit rng)
     if rng.chance(0.3) { varied.vary(edit rng) }

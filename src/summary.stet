@@ -70,6 +70,7 @@ pub fn summarize(station: Station, plan: Plan) -> List<Row> {
   }
 
   var rows = List<Row>()
+  rows.reserve(plan.cylinders.size)
   for at, cylinder in station.boat.cylinders {
     invariant every other, it in station.boat.cylinders {
       rows.count(row => row.cylinder == other) == if other >= at or it.is_overdue { 0 } else { 1 }

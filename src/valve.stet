@@ -36,6 +36,7 @@ pub fn equalize(edit bank: Vessel, edit cylinder: Vessel, limit: Density) {
     or (cylinder.density + 1) * (bank.volume.units + cylinder.volume.units)
       > old (bank.amount() + cylinder.amount())
 
+  if cylinder.density >= limit { return }
   level = (bank.amount() + cylinder.amount()) / (bank.volume + cylinder.volume).units
   if min(level, limit) <= cylinder.density { return }
   if level <= limit {
