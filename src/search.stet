@@ -174,13 +174,13 @@ fn leftovers(station: Station, plan: Plan) -> List<Connection> {
   connections
 }
 
-// The second stage. If `fullest` fills no more than the plain cascade, it may only leave more for
-// the compressor, so this starts from the better of the two.
-fn spare_the_compressor(station: Station, fullest: Order, work: Int, aim: Int = 0) -> Order {
-  plain = cascade(station)
-  is_gain = cost(station, fullest, :spare_the_compressor, aim)
-    < cost(station, plain, :spare_the_compressor, aim)
-  improve(station, if is_gain { fullest } else { plain }, :spare_the_compressor, work, aim)
+// The second stage. An order that fills no more than the plain cascade may only leave more for the
+// compressor, so this starts from the best of them all.
+fn spare_the_compressor(station: Station, found: [Order], work: Int, aim: Int = 0) -> Order {
+  starts = [cascade(station)] + found
+  start = starts.min_by(it => cost(station, it, :spare_the_compressor, aim))
+    else panic("the cascade is one")
+  improve(station, start, :spare_the_compressor, work, aim)
 }
 
 // Some bank starts above the cylinder's stop.
@@ -188,11 +188,11 @@ fn is_in_reach(station: Station, cylinder: Size) -> Bool {
   station.banks.any(density => density > station.full_density(cylinder))
 }
 
-// Gives the cylinders that are out of reach what air the others can spare. `found` is the search's
-// order for those others, and `filling` is the connections that were kept of it.
+// Gives the cylinders that are out of reach what air the others can spare. `found` has each
+// stage's order for those others, and `filling` is the connections that were kept of the last.
 fn share_the_rest(
   station: Station,
-  found: Order,
+  found: [Order],
   filling: [Connection],
   work: Int,
 ) -> List<Connection> {
@@ -205,9 +205,13 @@ fn share_the_rest(
   // search could miss that order, and so fill fewer.
   aim = summarize(station, served_last).count(row => row.status is :short)
 
-  // Serving them earlier may save the compressor some time. That's worth less work than a stage.
-  longer = Order { ..found, cylinders: found.cylinders + rest.cylinders }
-  order = spare_the_compressor(station, longer, work / 4, aim)
+  // Serving them earlier may save the compressor some time.
+  longer = found.flat_map(it => [
+    Order { ..it, cylinders: it.cylinders + rest.cylinders },
+    Order { ..it, cylinders: rest.cylinders + it.cylinders },
+  ])
+
+  order = spare_the_compressor(station, longer, work, aim)
   mixed = carry_out(station, order.connections())
   is_as_good = outcome(station, mixed, aim) <= outcome(station, served_last, aim)
   trim(station, if is_as_good { mixed } else { served_last }, work, aim)
@@ -222,10 +226,13 @@ pub fn best_plan(station: Station, work: Int = work_per_stage) -> Plan {
   places = positions(station.boat.cylinders.size).filter(at => is_in_reach(station, at))
   in_reach = station.later(station.banks, places.map(at => station.boat.cylinders[at]))
   fullest = improve(in_reach, cascade(in_reach), :fill_one_more, work)
-  order = spare_the_compressor(in_reach, fullest, work)
+  order = spare_the_compressor(in_reach, [fullest], work)
   trimmed = trim(in_reach, carry_out(in_reach, order.connections()), work)
 
-  found = Order { ..order, cylinders: order.cylinders.map(at => places[at]) }
+  // If they're all filled, the second stage spends air to save steps, and the first leaves more.
+  found = [fullest, order].map(it => Order { ..it, cylinders: it.cylinders.map(at => places[at]) })
   filling = trimmed.map(it => Connection { ..it, cylinder: places[it.cylinder] })
-  carry_out(station, share_the_rest(station, found, filling, work))
+
+  // The count is settled by now, so what's left to gain is worth less work.
+  carry_out(station, share_the_rest(station, found, filling, work / 4))
 }

@@ -115,6 +115,16 @@ test "a large sheet fills all that it can, and the cylinders that it can't get w
   }
 }
 
+test "with air to spare, a cylinder that can't be filled goes first, even with no time to search" {
+  station = station_of([
+    "bank A 200 L 300 bar",
+    "cylinder possible 12 L 50 bar rated 200 bar",
+    "cylinder hopeless 12 L 50 bar rated 300 bar",
+  ])
+
+  expect best_plan(station, work: 0).steps.map(step => step.connection.cylinder) == [1, 0]
+}
+
 // Puts each of these cylinders at its place on the sheet, if no bank starts above its stop, and
 // counts the full ones after each. Little work makes a small sheet as hard as a large one.
 fn expect_none_is_lost(station: Station, others: [(u8, Cylinder)], work: Int) {
