@@ -115,6 +115,14 @@ test "a large sheet fills all that it can, and the cylinders that it can't get w
   }
 }
 
+test "nor does it spend its air on cylinders that the banks start only just high enough for" {
+  set_time_limit(120s)
+  lines = List.filled_by(8, at => "bank {at} 600 L 300 bar")
+    + List.filled_by(500, at => "cylinder {at} 12 L 50 bar rated 200 bar")
+    + List.filled_by(500, at => "cylinder small{at} 7 L 50 bar rated 299.9 bar")
+  expect full_count(station_of([lines.join("\n")]), work_per_stage) >= 500
+}
+
 test "with air to spare, a cylinder that can't be filled goes first, even with no time to search" {
   station = station_of([
     "bank A 200 L 300 bar",
