@@ -182,6 +182,27 @@ test "nor is it worse than the plain cascade on a real boat" (seed: u16, work: u
   expect score(station, best_plan(station, work)) <= plain_score(station)
 }
 
+// A crew that gives no air to a cylinder unless that fills it.
+fn full_if_choosy(station: Station) -> Int {
+  rows = summarize(station, carry_out(station, [])).sorted_by(row => row.missing)
+  banks = positions(station.boat.banks.size).sorted_by(at => station.boat.banks[at].pressure)
+  var chosen = List<Size>()
+  for row in rows {
+    (short, _) = score_in_turn(station, chosen + [row.cylinder], banks)
+    if short < score_in_turn(station, chosen, banks).0 { chosen.push(row.cylinder) }
+  }
+
+  rows.size - score_in_turn(station, chosen, banks).0
+}
+
+test "it fills as many as a crew that passes over each cylinder that it can't fill" (
+  seed: u16,
+  work: u16,
+) {
+  station = random_station(seed, 2 + seed % 5, 40)
+  expect full_count(station, work) >= full_if_choosy(station)
+}
+
 // The gains were 29 cylinders and 28 minutes when this was written. The floors leave a little room
 // for a change to the random numbers.
 test "on 12 real boats, it fills two more cylinders a boat than the plain cascade" {
