@@ -244,6 +244,8 @@ These are only tested:
     cascade. Leaving out any one step would cost a cylinder or a minute, and adding one at the end
     would gain neither. On 12 such boats it fills at least 28 more cylinders in all than the
     cascade, and saves at least 26 minutes.
+  - On generated boats of 40 cylinders, however little it may search, it fills as many as a cascade
+    that passes over each cylinder that it can't fill.
   - The search's second stage spares the compressor on four boats that are short of air, though by
     less than 150 L each. On three with enough air, it takes a quarter or more off the checklist.
 

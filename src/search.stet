@@ -38,6 +38,25 @@ fn cascade(station: Station) -> Order {
   }
 }
 
+// The cascade, but a cylinder that wouldn't be filled at its turn waits until the end.
+fn choosy_cascade(station: Station) -> Order {
+  plain = cascade(station)
+  turn = Order { cylinders: [0], banks: plain.banks }.connections()
+  var now = station.later(station.banks, []), filled = List<Size>(), waiting = List<Size>()
+  for at in plain.cylinders {
+    alone = now.later(now.banks, [station.boat.cylinders[at]])
+    plan = carry_out(alone, turn)
+    if plan.cylinders[0].density < alone.full_density(0) {
+      waiting.push(at)
+    } else {
+      filled.push(at)
+      now = now.later(plan.banks.map(bank => bank.density), [])
+    }
+  }
+
+  Order { ..plain, cylinders: filled + waiting }
+}
+
 fn positions(count: Size) -> List<Size> { List.filled_by(count, at => Size(at)) }
 
 // Swaps two cylinders or two banks, or moves one to another place.
@@ -226,7 +245,14 @@ pub fn best_plan(station: Station, work: Int = work_per_stage) -> Plan {
   places = positions(station.boat.cylinders.size).filter(at => is_in_reach(station, at))
   in_reach = station.later(station.banks, places.map(at => station.boat.cylinders[at]))
   fullest = improve(in_reach, cascade(in_reach), :fill_one_more, work)
-  order = spare_the_compressor(in_reach, [fullest], work)
+  var order = spare_the_compressor(in_reach, [fullest], work)
+
+  // On a large sheet, the search hasn't the time to move every cylinder that it leaves short.
+  choosy = choosy_cascade(in_reach)
+  if cost(in_reach, choosy, :fill_one_more).0 < cost(in_reach, order, :fill_one_more).0 {
+    order = choosy
+  }
+
   trimmed = trim(in_reach, carry_out(in_reach, order.connections()), work)
 
   // If they're all filled, the second stage spends air to save steps, and the first leaves more.
