@@ -986,3 +986,144 @@ test "each round has those lines for its own cylinders" with scenarios {
 
   expect_page(input, page)
 }
+
+test "the morning opens the low bank too, if that fills one more at noon" with scenarios {
+  input = """
+    filling 35 C
+    sea 26 C
+    compressor 250 L/min
+    bank high 50 L 300 bar rated 300 bar
+    bank low 100 L 190 bar rated 300 bar
+    round morning
+    cylinder 1 12 L 40 bar rated 200 bar
+    cylinder 2 12 L 60 bar rated 200 bar
+    round noon
+    cylinder 3 15 L 50 bar rated 232 bar
+    """
+
+  page = """
+    ROUND morning
+
+    VALVE CHECKLIST, at 35.0 C
+    Close each valve when the cylinder reads the pressure shown, or sooner if the air stops flowing.
+    Connect cylinder 2, at 60.0 bar. Never go above 200.0 bar.
+      [ ]  1.  Open bank low   close at 174.9 bar           (bank 190.0 -> 174.9)
+      [ ]  2.  Open bank high  STOP and close at 200.0 bar  (bank 300.0 -> 292.4)
+    Connect cylinder 1, at 40.0 bar. Never go above 200.0 bar.
+      [ ]  3.  Open bank low   close at 159.4 bar           (bank 174.9 -> 159.4)
+      [ ]  4.  Open bank high  STOP and close at 200.0 bar  (bank 292.4 -> 280.3)
+
+    SUMMARY, in bar
+    Cylinder  Status  Rated  At 35.0 C  In the sea at 26.0 C  Top up to
+    1         full    200.0      200.0                 191.8
+    2         full    200.0      200.0                 191.8
+
+    Bank  Before  After
+    high   300.0  280.3
+    low    190.0  159.4
+
+    2 full, 0 short.
+    Compressor time remaining: none.
+
+    ROUND noon
+
+    VALVE CHECKLIST, at 35.0 C
+    Close each valve when the cylinder reads the pressure shown, or sooner if the air stops flowing.
+    Connect cylinder 3, at 50.0 bar. Never go above 232.0 bar.
+      [ ]  1.  Open bank low   close at 144.4 bar           (bank 159.4 -> 144.4)
+      [ ]  2.  Open bank high  STOP and close at 232.0 bar  (bank 280.3 -> 249.6)
+
+    SUMMARY, in bar
+    Cylinder  Status  Rated  At 35.0 C  In the sea at 26.0 C  Top up to
+    3         full    232.0      232.0                 222.3
+
+    Bank  Before  After
+    high   280.3  249.6
+    low    159.4  144.4
+
+    1 full, 0 short.
+    Compressor time remaining: none.
+
+    THE DAY
+    3 full, 0 short.
+    Charging the banks: none.
+    Topping up short cylinders: none.
+    Refilling the banks afterwards: 55 min.
+
+    """
+
+  expect_page(input, page)
+}
+
+test "the morning keeps its shorter checklist, if sparing the high bank fills no more"
+    with scenarios {
+  input = """
+    filling 35 C
+    sea 26 C
+    compressor 250 L/min
+    bank high 50 L 300 bar rated 300 bar
+    bank low 100 L 190 bar rated 300 bar
+    round morning
+    cylinder 1 12 L 50 bar rated 200 bar
+    round noon
+    cylinder 2 12 L 40 bar rated 300 bar
+    """
+
+  page = """
+    ROUND morning
+
+    VALVE CHECKLIST, at 35.0 C
+    Close each valve when the cylinder reads the pressure shown, or sooner if the air stops flowing.
+    Connect cylinder 1, at 50.0 bar. Never go above 200.0 bar.
+      [ ]  1.  Open bank high  STOP and close at 200.0 bar  (bank 300.0 -> 252.9)
+
+    SUMMARY, in bar
+    Cylinder  Status  Rated  At 35.0 C  In the sea at 26.0 C  Top up to
+    1         full    200.0      200.0                 191.8
+
+    Bank  Before  After
+    high   300.0  252.9
+    low    190.0  190.0
+
+    1 full, 0 short.
+    Compressor time remaining: none.
+
+    ROUND noon
+
+    VALVE CHECKLIST, at 35.0 C
+    Close each valve when the cylinder reads the pressure shown, or sooner if the air stops flowing.
+    Connect cylinder 2, at 40.0 bar. Never go above 300.0 bar.
+      [ ]  1.  Open bank low   close at 172.5 bar  (bank 190.0 -> 172.5)
+      [ ]  2.  Open bank high  close at 236.3 bar  (bank 252.9 -> 236.3)
+
+    SUMMARY, in bar
+    Cylinder  Status  Rated  At 35.0 C  In the sea at 26.0 C  Top up to
+    2         short   300.0      236.3                 226.4      300.0
+
+    Bank  Before  After
+    high   252.9  236.3
+    low    190.0  172.5
+
+    0 full, 1 short.
+    Compressor time remaining: 3 min at 250 L/min.
+
+    THE DAY
+    1 full, 1 short.
+    Charging the banks: none.
+    Topping up short cylinders: 3 min.
+    Refilling the banks afterwards: 47 min.
+
+    """
+
+  expect_page(input, page)
+}
+
+test "six cylinders that are filled as one round are filled as two, too" with scenarios {
+  banks = "bank low 100 L 190 bar rated 300 bar\nbank high 50 L 300 bar rated 300 bar\n"
+  rack = List.filled_by(6, at => "cylinder {at} 12 L 50 bar rated 200 bar\n")
+  rounds = "round first\n{rack[..2].join("")}round second\n{rack[2..].join("")}"
+  with_tool(() => {
+    expect run_command("", input: settings + banks + rounds).stdout
+      .contains("THE DAY\n6 full, 0 short.\n")
+  })
+}
