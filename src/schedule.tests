@@ -1,4 +1,5 @@
 import ./boat { Minutes }
+import ./plan { Connection, carry_out }
 import ./helpers { UsualTarget, random_day, read_day, settings, station_of, with_target }
 
 // How many cylinders are full in the round after event `at`, if these charges take that one's
@@ -80,4 +81,75 @@ test "no air is charged for a cylinder that's marked overdue later" {
 
   :charge(charge) = plan_day(day).stages[0].action else panic("each event has its stage")
   expect charge.boosts == []
+}
+
+// The plain cascade, as a crew would do it by hand. It's kept apart from the search's own.
+fn by_hand(station: Station) -> Plan {
+  rows = summarize(station, carry_out(station, [])).sorted_by(row => row.missing)
+  banks = List.filled_by(station.banks.size, at => Size(at)).sorted_by(at => station.banks[at])
+  made = rows.flat_map(row => banks.map(bank => Connection { bank, cylinder: row.cylinder }))
+  carry_out(station, made)
+}
+
+// A slow model of a day. It returns how many are filled, and what's done at each event.
+fn model_day(day: Day, is_sparing: Bool, work: Int) -> (Int, List<Action>) {
+  overdue = overdue_keys(day.events)
+  var now = Station(day.boat), full = 0, actions = List<Action>()
+  for at, event in day.events {
+    later = day.events[at + 1..].filter_map(it => {
+      if it is :round(round) { now.later(now.banks, cylinders_of(round, overdue)) } else { none }
+    })
+
+    if event is :round(round) {
+      station = now.later(now.banks, cylinders_of(round, overdue))
+      is_easy = summarize(station, by_hand(station)).all(row => row.status is :full)
+      is_by_hand = is_sparing and is_easy and not later.is_empty()
+      plan = if is_by_hand { by_hand(station) } else { best_plan(station, work) }
+      full += summarize(station, plan).count(row => row.status is :full)
+      now = now.later(plan.banks.map(bank => bank.density), [])
+      actions.push(:round(round.name, plan))
+    } else {
+      minutes = if event is :charge(asked) { asked } else { minutes_needed(later[0], work) }
+      charge = charge_for(now, minutes)
+      now = now.later(charge.banks, [])
+      actions.push(:charge(charge))
+    }
+  }
+
+  (full, actions)
+}
+
+// Returns whether the sparing plan was the better one.
+fn expect_better_plan(day: Day, work: Int) -> ignorable Bool {
+  (usual, sparing) = (model_day(day, false, work), model_day(day, true, work))
+  wanted = if sparing.0 > usual.0 { sparing.1 } else { usual.1 }
+  expect plan_day(day, work).stages.map(stage => stage.action) == wanted
+  sparing.0 > usual.0
+}
+
+// The same day with this many times the room in its banks, so that its first rounds may be easy.
+fn with_larger_banks(take day: Day, times: Int) -> Day {
+  for edit bank in day.boat.banks { bank.volume = bank.volume * times }
+  day
+}
+
+test "a day gets its sparing plan if that fills more, and otherwise the shorter checklists" (
+  seed: u16,
+  target: UsualTarget?,
+) {
+  var day = with_larger_banks(random_day(seed, 2 + seed % 3, 2 + seed % 7), 1 + seed % 4)
+  day.boat.target = target
+  expect_better_plan(day, work: 2_000)
+}
+
+test "the same holds on 100 days with no charge, and some of them need the sparing plan" {
+  set_time_limit(120s)
+  var spared = 0
+  for seed in 0..100 {
+    var day = with_larger_banks(random_day(seed, 3, 4), 3)
+    day.events.retain(event => event is :round(_))
+    if expect_better_plan(day, work: 2_000) { spared += 1 }
+  }
+
+  expect spared >= 10
 }
