@@ -29,6 +29,7 @@ None.
     filling temperature that gives at least the target in the sea.
 12. Adding cylinders that no bank starts high enough to fill never lowers the number that a single
     sheet fills.
+13. A day never fills fewer cylinders than its sparing plan would.
 
 ## Other rules that a user would notice
 
@@ -79,7 +80,11 @@ None.
   cylinder of a day has to be in a round. A day may have charges and no round.
 - A cylinder has the same size and rating in every round, and starts each at the pressure on that
   round's line. Its name is matched as above, and printed as that line spells it.
-- Each round is planned with no thought for later rounds.
+- A day is planned in two ways, which README.md describes. In the plain cascade, "needs the least
+  air" and "lowest" go by the exact air, and not by the rounded readings. A cylinder that's overdue
+  or arrives full doesn't keep a round from using that cascade.
+- Only the number that are full decides between the two plans, even if the sparing one would leave
+  less for the compressor.
 - A charge takes one bank at a time, at the filling temperature. The highest reading goes first, and
   ties go in the sheet's order. A warmer sea doesn't lower a bank's stop.
 - Each bank is charged to its rating. The first that can't be goes to the highest reading that the

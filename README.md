@@ -138,6 +138,13 @@ charge gets a checklist, and the day ends with its totals:
 - A round has the cylinders before the next `round` or `charge`. List a cylinder in each round that
   fills it, with its pressure then, and always the same size and rating. If any of its lines says
   `overdue`, it's overdue all day.
+- A day is planned in two ways. The usual plan takes each round as a single sheet, with its short
+  checklist. The sparing plan saves the high banks: a round that has a later round uses the plain
+  cascade, with no step dropped, if that fills all its cylinders. The sparing plan is printed only if
+  it fills more over the whole day.
+- The plain cascade takes first the cylinder that needs the least air. It offers each the banks from
+  lowest to highest, as they stood when the round began, until it's full. Ties go in the sheet's
+  order.
 - A charge takes whole minutes, from 1 to 1440. It brings one bank at a time to its rating, starting
   with the highest reading, until the time runs out. Short cylinders are topped up separately.
 - `charge as needed` goes just before a round. It looks for the fewest minutes after which that
@@ -184,6 +191,9 @@ And these for every day:
   each of the others from exactly the air that the one before it left in the banks.
 - Each round has its own cylinders as they're listed, and no step connects one that any line of the
   day marks overdue. Telling which lines name the same cylinder is only tested.
+- It leaves no more cylinders short than either its sparing plan or its usual one. That those two
+  are made as described above, and that a tie goes to the usual one, are only tested, against a slow
+  model.
 - A charge changes only the banks that it lists. Each of those reads higher afterwards, ends at
   exactly its STOP, and isn't above its rating at the filling temperature.
 - A charge's time is the fewest whole minutes in which the compressor delivers the air for its

@@ -3,7 +3,7 @@ import ./boat { Boat, Cylinder, Day, Event, Round }
 import ./charge { Charge, charge_for, is_safe_charge, refill_minutes }
 import ./gas { Density }
 import ./plan { Plan, ends_as_stepped, is_safe }
-import ./search { best_plan, work_per_stage }
+import ./search { best_plan, sparing_plan, work_per_stage }
 import ./station { Station }
 import ./summary { summarize }
 
@@ -14,6 +14,9 @@ pub data Stage { station: Station, action: Action }
 
 // There's a stage for each event. The stations have the banks before the first and after the last.
 pub data Schedule { morning: Station, stages: List<Stage>, evening: Station }
+
+// Whether a round that has air enough saves steps, or saves the high banks for a later round.
+type Style = short_checklists | sparing
 
 spec fn is_marked_overdue(events: [Event], key: Text) -> Bool {
   any event in events {
@@ -175,7 +178,14 @@ fn minutes_needed(station: Station, work: Int) -> Int {
 }
 
 // `now` has the banks as the events before this one left them.
-fn plan_stage(day: Day, at: Size, now: Station, overdue: Set<Text>, work: Int) -> Stage {
+fn plan_stage(
+  day: Day,
+  at: Size,
+  now: Station,
+  overdue: Set<Text>,
+  style: Style,
+  work: Int,
+) -> Stage {
   require at < day.events.size
   proved require every key: Text { overdue.has(key) == is_marked_overdue(day.events, key) }
 
@@ -186,7 +196,9 @@ fn plan_stage(day: Day, at: Size, now: Station, overdue: Set<Text>, work: Int) -
   match day.events[at] {
     :round(round) => {
       station = now.later(now.banks, cylinders_of(round, overdue))
-      Stage { station, action: :round(round.name, best_plan(station, work)) }
+      is_sparing = style is :sparing and day.events[at + 1..].any(event => event is :round(_))
+      plan = if is_sparing { sparing_plan(station, work) } else { best_plan(station, work) }
+      Stage { station, action: :round(round.name, plan) }
     }
     :charge(minutes) => Stage { station: now, action: :charge(charge_for(now, minutes)) }
     :charge_as_needed => {
@@ -197,7 +209,7 @@ fn plan_stage(day: Day, at: Size, now: Station, overdue: Set<Text>, work: Int) -
   }
 }
 
-pub fn plan_day(day: Day, work: Int = work_per_stage) -> Schedule {
+fn plan_in_style(day: Day, style: Style, work: Int) -> Schedule {
   claim is_safe_day(day, result)
 
   overdue = overdue_keys(day.events)
@@ -207,10 +219,34 @@ pub fn plan_day(day: Day, work: Int = work_per_stage) -> Schedule {
     invariant stages.size == at and is_safe_so_far(day, morning, stages)
     invariant follows_on(morning, stages.last(), now)
 
-    stage = plan_stage(day, at, now, overdue, work)
+    stage = plan_stage(day, at, now, overdue, style, work)
     now = now.later(stage.banks_left(), [])
     stages.push(stage)
   }
 
   Schedule { morning, stages, evening: now }
+}
+
+// Every schedule of a day has the same cylinders, so the one with fewer short fills more.
+fn Schedule.short_count(self) -> Size {
+  proved require every stage in @stages { is_safe_stage(stage) }
+
+  var short: Size = 0
+  for stage in @stages {
+    :round(_, plan) = stage.action else continue
+    short += summarize(stage.station, plan).count(row => row.status is :short)
+  }
+
+  short
+}
+
+pub fn plan_day(day: Day, work: Int = work_per_stage) -> Schedule {
+  claim is_safe_day(day, result)
+  claim result.short_count() <= plan_in_style(day, :sparing, work).short_count()
+  claim result.short_count() <= plan_in_style(day, :short_checklists, work).short_count()
+
+  usual = plan_in_style(day, :short_checklists, work)
+  if usual.short_count() == 0 { return usual }
+  sparing = plan_in_style(day, :sparing, work)
+  if sparing.short_count() < usual.short_count() { sparing } else { usual }
 }

@@ -4,9 +4,9 @@ import ./helpers { UsualTarget, random_day, read_day, settings, station_of, with
 
 // How many cylinders are full in the round after event `at`, if these charges take that one's
 // place.
-fn full_with(day: Day, at: Size, charges: [Event], work: Int) -> Int {
+fn full_with(day: Day, at: Size, charges: [Event], style: Style, work: Int) -> Int {
   events = day.events[..at] + charges + day.events[at + 1..]
-  stage = plan_day(Day { ..day, events }, work).stages[at + charges.size]
+  stage = plan_in_style(Day { ..day, events }, style, work).stages[at + charges.size]
   :round(_, plan) = stage.action else panic("a round follows")
   summarize(stage.station, plan).count(row => row.status is :full)
 }
@@ -15,16 +15,18 @@ fn timed(minutes: Int) -> List<Event> {
   if minutes == 0 { [] } else { [:charge(Minutes(minutes))] }
 }
 
-// This judges each charge as needed by the days that a crew could have written in its place.
+// This judges each charge as needed by the days that a crew could have written in its place. They
+// keep to one style, so that the rounds before it leave the same air.
 fn expect_just_enough(day: Day, work: Int) {
-  for at, stage in plan_day(day, work).stages {
+  style = each(Style.all)
+  for at, stage in plan_in_style(day, style, work).stages {
     if day.events[at] is not :charge_as_needed { continue }
     :charge(charge) = stage.action else panic("each event has its stage")
-    wanted = full_with(day, at, timed(1440) + timed(1440), work)
-    expect full_with(day, at, [:charge_as_needed], work) >= wanted
-    expect full_with(day, at, timed(charge.minutes), work) >= wanted
+    wanted = full_with(day, at, timed(1440) + timed(1440), style, work)
+    expect full_with(day, at, [:charge_as_needed], style, work) >= wanted
+    expect full_with(day, at, timed(charge.minutes), style, work) >= wanted
     if charge.minutes > 0 {
-      expect full_with(day, at, timed(charge.minutes - 1), work) < wanted
+      expect full_with(day, at, timed(charge.minutes - 1), style, work) < wanted
     }
   }
 }

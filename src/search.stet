@@ -262,3 +262,14 @@ pub fn best_plan(station: Station, work: Int = work_per_stage) -> Plan {
   // The count is settled by now, so what's left to gain is worth less work.
   carry_out(station, share_the_rest(station, found, filling, work / 4))
 }
+
+// The plain cascade with no step dropped, if it fills every cylinder, and otherwise the best plan.
+// It's a longer checklist, but takes all that it can from the low banks.
+pub fn sparing_plan(station: Station, work: Int) -> Plan {
+  claim is_safe(station, result.steps)
+  claim ends_as_stepped(station, result)
+
+  plain = carry_out(station, cascade(station).connections())
+  if summarize(station, plain).all(row => row.status is :full) { return plain }
+  best_plan(station, work)
+}
