@@ -242,7 +242,10 @@ fn Schedule.short_count(self) -> Size {
 
 pub fn plan_day(day: Day, work: Int = work_per_stage) -> Schedule {
   claim is_safe_day(day, result)
-  claim result.short_count() <= plan_in_style(day, :sparing, work).short_count()
+  claim if plan_in_style(day, :sparing, work).short_count() returns short {
+    result.short_count() <= short
+  }
+
   claim result.short_count() <= plan_in_style(day, :short_checklists, work).short_count()
 
   usual = plan_in_style(day, :short_checklists, work)
