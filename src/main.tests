@@ -854,12 +854,54 @@ test "a cylinder that's overdue in the morning isn't filled at noon in Turkish c
     cylinder 2 12 L 70 bar rated 200 bar
     """
 
-  with_tool(() => {
-    page = run_command("", input: settings + input).stdout
-    expect page.contains("ROUND noon\n\nDO NOT FILL cylinder YILDIZ: it's overdue for testing.\n")
-    expect page.count("Connect cylinder") == 2 and page.count("Connect cylinder 2,") == 2
-    expect page.contains("THE DAY\n2 full, 0 short.\n")
-  })
+  page = """
+    ROUND morning
+
+    DO NOT FILL cylinder Yıldız: it's overdue for testing.
+
+    VALVE CHECKLIST, at 35.0 C
+    Close each valve when the cylinder reads the pressure shown, or sooner if the air stops flowing.
+    Connect cylinder 2, at 60.0 bar. Never go above 200.0 bar.
+      [ ]  1.  Open bank A  STOP and close at 200.0 bar  (bank 300.0 -> 256.1)
+
+    SUMMARY, in bar
+    Cylinder  Status  Rated  At 35.0 C  In the sea at 26.0 C  Top up to
+    2         full    200.0      200.0                 191.8
+
+    Bank  Before  After
+    A      300.0  256.1
+
+    1 full, 0 short.
+    Compressor time remaining: none.
+
+    ROUND noon
+
+    DO NOT FILL cylinder YILDIZ: it's overdue for testing.
+
+    VALVE CHECKLIST, at 35.0 C
+    Close each valve when the cylinder reads the pressure shown, or sooner if the air stops flowing.
+    Connect cylinder 2, at 70.0 bar. Never go above 200.0 bar.
+      [ ]  1.  Open bank A  STOP and close at 200.0 bar  (bank 256.1 -> 218.9)
+
+    SUMMARY, in bar
+    Cylinder  Status  Rated  At 35.0 C  In the sea at 26.0 C  Top up to
+    2         full    200.0      200.0                 191.8
+
+    Bank  Before  After
+    A      256.1  218.9
+
+    1 full, 0 short.
+    Compressor time remaining: none.
+
+    THE DAY
+    2 full, 0 short.
+    Charging the banks: none.
+    Topping up short cylinders: none.
+    Refilling the banks afterwards: 12 min.
+
+    """
+
+  expect_page(settings + input, page)
 }
 
 test "a single sheet that lists an overdue Ali again as ALİ gets no plan" with scenarios {

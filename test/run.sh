@@ -52,6 +52,12 @@ awk '
   END { if (!steps) exit 1 }
 ' sheet.txt target_plan.txt
 
+# 5,000 more cylinders, rated as high as the highest bank, cost none of those that were filled.
+awk 'BEGIN { for (i = 1; i <= 5000; i++) printf "cylinder S%d 7 L 50 bar rated 300 bar\n", i }' |
+  cat sheet.txt - | "$PROGRAM" > mixed_plan.txt
+full() { awk '$2 == "full," { count = $1 } END { print count }' "$1"; }
+[ "$(full mixed_plan.txt)" -eq "$(full plan.txt)" ]
+
 # Prints a day with 4 banks and $1 rounds of $2 cylinders, each after a line "charge $3". Only the
 # last round says that C1 is overdue.
 day() {
