@@ -140,8 +140,8 @@ charge gets a checklist, and the day ends with its totals:
   `overdue`, it's overdue all day.
 - A day is planned in two ways. The usual plan takes each round as a single sheet, with its short
   checklist. The sparing plan saves the high banks: a round that has a later round uses the plain
-  cascade, with no step dropped, if that fills all its cylinders. The sparing plan is printed only if
-  it fills more over the whole day.
+  cascade, with no step dropped, if that fills all its cylinders. The sparing plan is printed only
+  if it fills more over the whole day.
 - The plain cascade takes first the cylinder that needs the least air. It offers each the banks from
   lowest to highest, as they stood when the round began, until it's full. Ties go in the sheet's
   order.
@@ -261,4 +261,5 @@ These are only tested:
 
 A boat's sheet takes about half a second, and 10,000 cylinders a few seconds. Each `charge as
 needed` plans its round several times over, so a day of four such rounds of 20 to 30 cylinders takes
-4 to 13 seconds.
+2 to 10 seconds. A day whose usual plan leaves a cylinder short is planned twice, and takes up to
+twice as long.

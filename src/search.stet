@@ -1,5 +1,6 @@
 // Chooses the order of the connections. The best plan fills the most cylinders, then leaves the
-// least for the compressor, and then has the fewest steps.
+// least for the compressor, and then has the fewest steps. How many it fills is settled
+// without the cylinders that no bank starts high enough for.
 import random { Rng }
 import ./plan { Connection, Plan, carry_out, ends_as_stepped, is_safe }
 import ./station { Station }
@@ -236,8 +237,8 @@ fn share_the_rest(
   trim(station, if is_as_good { mixed } else { served_last }, work, aim)
 }
 
-// How many cylinders are filled is settled on a sheet that has only those in reach, so the others
-// can't change it, even by using up the search's work or its random numbers.
+// The search first gets a sheet with only the cylinders that are in reach, so the others can't
+// change how many it fills, even by using up its work or its random numbers.
 pub fn best_plan(station: Station, work: Int = work_per_stage) -> Plan {
   claim is_safe(station, result.steps)
   claim ends_as_stepped(station, result)
