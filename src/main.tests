@@ -11,6 +11,13 @@ fn expect_page(input: Str, page: Str) {
   })
 }
 
+fn expect_refusal(input: [u8], message: Str) {
+  with_tool(() => {
+    expect run_command("", input: input)
+      == CommandResult { exit_code: 1, stderr: "cascade: {message}\n" }
+  })
+}
+
 const small_sheet = """
   filling 35 C
   sea 26 C
@@ -1167,5 +1174,269 @@ test "six cylinders that are filled as one round are filled as two, too" with sc
   with_tool(() => {
     expect run_command("", input: settings + banks + rounds).stdout
       .contains("THE DAY\n6 full, 0 short.\n")
+  })
+}
+
+test "a charge as needed finds its time for the earlier rounds as they're printed" with scenarios {
+  input = """
+    filling 35 C
+    sea 26 C
+    compressor 250 L/min
+    bank high 50 L 300 bar rated 300 bar
+    bank low 100 L 190 bar rated 300 bar
+    round morning
+    cylinder 1 15 L 30 bar rated 200 bar
+    charge as needed
+    round noon
+    cylinder 2 15 L 50 bar rated 232 bar
+    """
+
+  page = """
+    ROUND morning
+
+    VALVE CHECKLIST, at 35.0 C
+    Close each valve when the cylinder reads the pressure shown, or sooner if the air stops flowing.
+    Connect cylinder 1, at 30.0 bar. Never go above 200.0 bar.
+      [ ]  1.  Open bank high  STOP and close at 200.0 bar  (bank 300.0 -> 234.2)
+
+    SUMMARY, in bar
+    Cylinder  Status  Rated  At 35.0 C  In the sea at 26.0 C  Top up to
+    1         full    200.0      200.0                 191.8
+
+    Bank  Before  After
+    high   300.0  234.2
+    low    190.0  190.0
+
+    1 full, 0 short.
+    Compressor time remaining: none.
+
+    CHARGE THE BANKS, 3 min
+      [ ]  Charge bank high  from 234.2 bar  STOP at 254.7 bar
+
+    ROUND noon
+
+    VALVE CHECKLIST, at 35.0 C
+    Close each valve when the cylinder reads the pressure shown, or sooner if the air stops flowing.
+    Connect cylinder 2, at 50.0 bar. Never go above 232.0 bar.
+      [ ]  1.  Open bank low   close at 170.2 bar           (bank 190.0 -> 170.2)
+      [ ]  2.  Open bank high  STOP and close at 232.0 bar  (bank 254.7 -> 234.4)
+
+    SUMMARY, in bar
+    Cylinder  Status  Rated  At 35.0 C  In the sea at 26.0 C  Top up to
+    2         full    232.0      232.0                 222.3
+
+    Bank  Before  After
+    high   254.7  234.4
+    low    190.0  170.2
+
+    1 full, 0 short.
+    Compressor time remaining: none.
+
+    THE DAY
+    2 full, 0 short.
+    Charging the banks: 3 min.
+    Topping up short cylinders: none.
+    Refilling the banks afterwards: 48 min.
+
+    """
+
+  expect_page(input, page)
+}
+
+// With `charge as needed`, this day is charged for 3 minutes.
+test "a shorter timed charge can bring in the sparing plan, and fill as many as one as needed"
+    with scenarios {
+  input = """
+    filling 35 C
+    sea 26 C
+    compressor 250 L/min
+    bank high 50 L 300 bar rated 300 bar
+    bank low 100 L 190 bar rated 300 bar
+    round morning
+    cylinder 1 15 L 30 bar rated 200 bar
+    charge 1 min
+    round noon
+    cylinder 2 15 L 50 bar rated 232 bar
+    """
+
+  page = """
+    ROUND morning
+
+    VALVE CHECKLIST, at 35.0 C
+    Close each valve when the cylinder reads the pressure shown, or sooner if the air stops flowing.
+    Connect cylinder 1, at 30.0 bar. Never go above 200.0 bar.
+      [ ]  1.  Open bank low   close at 167.3 bar           (bank 190.0 -> 167.3)
+      [ ]  2.  Open bank high  STOP and close at 200.0 bar  (bank 300.0 -> 287.6)
+
+    SUMMARY, in bar
+    Cylinder  Status  Rated  At 35.0 C  In the sea at 26.0 C  Top up to
+    1         full    200.0      200.0                 191.8
+
+    Bank  Before  After
+    high   300.0  287.6
+    low    190.0  167.3
+
+    1 full, 0 short.
+    Compressor time remaining: none.
+
+    CHARGE THE BANKS, 1 min
+      [ ]  Charge bank high  from 287.6 bar  STOP at 295.2 bar
+
+    ROUND noon
+
+    VALVE CHECKLIST, at 35.0 C
+    Close each valve when the cylinder reads the pressure shown, or sooner if the air stops flowing.
+    Connect cylinder 2, at 50.0 bar. Never go above 232.0 bar.
+      [ ]  1.  Open bank low   close at 151.1 bar           (bank 167.3 -> 151.1)
+      [ ]  2.  Open bank high  STOP and close at 232.0 bar  (bank 295.2 -> 266.0)
+
+    SUMMARY, in bar
+    Cylinder  Status  Rated  At 35.0 C  In the sea at 26.0 C  Top up to
+    2         full    232.0      232.0                 222.3
+
+    Bank  Before  After
+    high   295.2  266.0
+    low    167.3  151.1
+
+    1 full, 0 short.
+    Compressor time remaining: none.
+
+    THE DAY
+    2 full, 0 short.
+    Charging the banks: 1 min.
+    Topping up short cylinders: none.
+    Refilling the banks afterwards: 50 min.
+
+    """
+
+  expect_page(input, page)
+}
+
+test "a cylinder that no bank starts high enough for gets the air that the others leave"
+    with scenarios {
+  input = """
+    filling 35 C
+    sea 26 C
+    compressor 250 L/min
+    bank A 50 L 260 bar
+    cylinder deep 12 L 40 bar rated 300 bar
+    cylinder reef 12 L 50 bar rated 200 bar
+    """
+
+  page = """
+    VALVE CHECKLIST, at 35.0 C
+    Close each valve when the cylinder reads the pressure shown, or sooner if the air stops flowing.
+    Connect cylinder reef, at 50.0 bar. Never go above 200.0 bar.
+      [ ]  1.  Open bank A  STOP and close at 200.0 bar  (bank 260.0 -> 216.6)
+    Connect cylinder deep, at 40.0 bar. Never go above 300.0 bar.
+      [ ]  2.  Open bank A  close at 179.0 bar           (bank 216.6 -> 179.0)
+
+    SUMMARY, in bar
+    Cylinder  Status  Rated  At 35.0 C  In the sea at 26.0 C  Top up to
+    deep      short   300.0      179.0                 171.9      300.0
+    reef      full    200.0      200.0                 191.8
+
+    Bank  Before  After
+    A      260.0  179.0
+
+    1 full, 1 short.
+    Compressor time remaining: 5 min at 250 L/min.
+
+    """
+
+  expect_page(input, page)
+}
+
+test "a sheet may have a byte-order mark, Windows line ends, tabs and words in any case"
+    with scenarios {
+  lines = [
+    "\u{feff}# Tuesday",
+    "Bank Aft 80 l 280 BAR",
+    "",
+    "  cylinder #7\t11.1 L 35 bar rated 206.8 bar",
+    "cylinder 8 15 L 40 bar rated 232 bar OVERDUE",
+    "sea 26 °C",
+    "filling 30.5 c",
+    "compressor 250 L/min",
+  ]
+
+  page = """
+    DO NOT FILL cylinder 8: it's overdue for testing.
+
+    VALVE CHECKLIST, at 30.5 C
+    Close each valve when the cylinder reads the pressure shown, or sooner if the air stops flowing.
+    Connect cylinder #7, at 35.0 bar. Never go above 206.8 bar.
+      [ ]  1.  Open bank Aft  STOP and close at 206.8 bar  (bank 280.0 -> 249.4)
+
+    SUMMARY, in bar
+    Cylinder  Status  Rated  At 30.5 C  In the sea at 26.0 C  Top up to
+    #7        full    206.8      206.8                 202.4
+
+    Bank  Before  After
+    Aft    280.0  249.4
+
+    1 full, 0 short.
+    Compressor time remaining: none.
+
+    """
+
+  expect_page(lines.join("\r\n"), page)
+}
+
+test "with no banks, the page has no table of them, and a long time is shown in hours"
+    with scenarios {
+  input = """
+    filling 35 C
+    sea 26 C
+    compressor 37.5 L/min
+    cylinder 1 15 L 10 bar rated 232 bar
+    cylinder 2 12 L 50 bar rated 200 bar
+    """
+
+  page = """
+    VALVE CHECKLIST, at 35.0 C
+    There's nothing to connect.
+
+    SUMMARY, in bar
+    Cylinder  Status  Rated  At 35.0 C  In the sea at 26.0 C  Top up to
+    1         short   232.0       10.0                   9.6      232.0
+    2         short   200.0       50.0                  48.3      200.0
+
+    0 full, 2 short.
+    Compressor time remaining: 2 h 2 min at 37.5 L/min.
+
+    """
+
+  expect_page(input, page)
+}
+
+test "a cylinder that says overdue only in its name gets no plan" with scenarios {
+  expect_refusal(
+    settings + "bank A 50 L 300 bar\ncylinder 7(overdue) 12 L 50 bar rated 200 bar\n",
+    `line 5: the name says overdue, so the line has to end with "overdue"`,
+  )
+}
+
+test "a charge as needed that's followed by another charge gets no plan" with scenarios {
+  input = """
+    bank A 50 L 200 bar rated 300 bar
+    charge as needed
+    charge 5 min
+    round a
+    cylinder 1 12 L 50 bar rated 200 bar
+    """
+
+  expect_refusal(
+    settings + input,
+    "line 5: a round has to follow this charge, before the one on line 6",
+  )
+}
+
+test "a file that's missing is named, and has its own exit code" with scenarios {
+  with_tool(() => {
+    expect run_command("nowhere.txt") == CommandResult {
+      exit_code: 2,
+      stderr: "cascade: \"nowhere.txt\": no such file or folder\n",
+    }
   })
 }
