@@ -256,7 +256,7 @@ These are only tested:
     cascade, and saves at least 26 minutes.
   - On generated boats of 40 cylinders, however little it may search, it fills as many as a cascade
     that passes over each cylinder that it can't fill.
-  - The search's second stage spares the compressor on four boats that are short of air, though by
+  - The search's second phase spares the compressor on four boats that are short of air, though by
     less than 150 L each. On three with enough air, it takes a quarter or more off the checklist.
 
 A boat's sheet takes about half a second, and 10,000 cylinders a few seconds. Each `charge as

@@ -3,7 +3,7 @@ import ./boat { Boat, Cylinder, Day, Event, Round }
 import ./charge { Charge, charge_for, is_safe_charge, refill_minutes }
 import ./gas { Density }
 import ./plan { Plan, ends_as_stepped, is_safe }
-import ./search { best_plan, sparing_plan, work_per_stage }
+import ./search { best_plan, sparing_plan, work_per_phase }
 import ./station { Station }
 import ./summary { summarize }
 
@@ -240,7 +240,7 @@ fn Schedule.short_count(self) -> Size {
   short
 }
 
-pub fn plan_day(day: Day, work: Int = work_per_stage) -> Schedule {
+pub fn plan_day(day: Day, work: Int = work_per_phase) -> Schedule {
   claim is_safe_day(day, result)
   claim if plan_in_style(day, :sparing, work).short_count() returns short {
     result.short_count() <= short

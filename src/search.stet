@@ -6,9 +6,9 @@ import ./plan { Connection, Plan, carry_out, ends_as_stepped, is_safe }
 import ./station { Station }
 import ./summary { Row, compressor_minutes, summarize, total_missing }
 
-// Each stage of the search may try this many connections. It's a count and not a time, and the seed
+// Each phase of the search may try this many connections. It's a count and not a time, and the seed
 // is fixed, so that a sheet always gives the same plan.
-pub const work_per_stage = 20_000_000
+pub const work_per_phase = 20_000_000
 
 // Each cylinder in turn is offered each bank in turn.
 data Order { cylinders: List<Size>, banks: List<Size> }
@@ -72,9 +72,9 @@ fn Order.vary(edit self, edit rng: Rng) {
   if rng.chance(0.5) { list.swap(from, to) } else { list.insert(to, list.remove(from)) }
 }
 
-// A count of full cylinders changes too seldom to steer by. So the first stage works on whichever
+// A count of full cylinders changes too seldom to steer by. So the first phase works on whichever
 // short cylinder is nearest to full, and only the second minds the total that's missing.
-type Stage = fill_one_more | spare_the_compressor
+type Phase = fill_one_more | cut_compressor_time
 
 // How far the number of short cylinders is from the aim, which is 0 until that number is settled.
 fn miss(rows: [Row], aim: Int) -> Int { (rows.count(row => row.status is :short) - aim).abs() }
@@ -82,13 +82,13 @@ fn miss(rows: [Row], aim: Int) -> Int { (rows.count(row => row.status is :short)
 // Lower is better. The first part is the miss.
 type Cost = (Int, i128, i128)
 
-fn cost(station: Station, order: Order, stage: Stage, aim: Int = 0) -> Cost {
+fn cost(station: Station, order: Order, phase: Phase, aim: Int = 0) -> Cost {
   plan = carry_out(station, order.connections())
   rows = summarize(station, plan)
 
-  match stage {
+  match phase {
     :fill_one_more => (miss(rows, aim), least_missing(rows), total_missing(rows))
-    :spare_the_compressor => (miss(rows, aim), total_missing(rows), plan.steps.size)
+    :cut_compressor_time => (miss(rows, aim), total_missing(rows), plan.steps.size)
   }
 }
 
@@ -103,24 +103,24 @@ fn least_missing(rows: [Row]) -> Int {
 }
 
 // Late acceptance hill climbing: a varied order is kept if it's no worse than the current one, or
-// than the one of some rounds ago. That lets the search leave a local optimum.
-fn improve(station: Station, take start: Order, stage: Stage, work: Int, aim: Int = 0) -> Order {
+// than the one of some tries ago. That lets the search leave a local optimum.
+fn improve(station: Station, take start: Order, phase: Phase, work: Int, aim: Int = 0) -> Order {
   if start.cylinders.is_empty() or start.banks.is_empty() { return start }
-  work_per_round = (station.boat.cylinders.size + 1) * (start.banks.size + 1)
-  rounds = min(work / work_per_round, 200 * (start.cylinders.size + start.banks.size).pow(2))
+  work_per_try = (station.boat.cylinders.size + 1) * (start.banks.size + 1)
+  tries = min(work / work_per_try, 200 * (start.cylinders.size + start.banks.size).pow(2))
 
   var rng = random.new(0)
-  var current = start, current_cost = cost(station, current, stage, aim)
+  var current = start, current_cost = cost(station, current, phase, aim)
   var best = copy current, best_cost = current_cost
-  var history = List.filled(1 + rounds / 200, current_cost)
-  for round in 0..rounds {
-    if stage is :fill_one_more and best_cost.0 == 0 { break }  // They're all full.
+  var history = List.filled(1 + tries / 200, current_cost)
+  for tried in 0..tries {
+    if phase is :fill_one_more and best_cost.0 == 0 { break }  // They're all full.
 
     var varied = copy current
     varied.vary(edit rng)
     if rng.chance(0.3) { varied.vary(edit rng) }
-    varied_cost = cost(station, varied, stage, aim)
-    edit earlier_cost = history[round % history.size]
+    varied_cost = cost(station, varied, phase, aim)
+    edit earlier_cost = history[tried % history.size]
     if varied_cost <= max(current_cost, earlier_cost) {
       current = varied
       current_cost = varied_cost
@@ -194,13 +194,13 @@ fn leftovers(station: Station, plan: Plan) -> List<Connection> {
   connections
 }
 
-// The second stage. An order that fills no more than the plain cascade may only leave more for the
+// The second phase. An order that fills no more than the plain cascade may only leave more for the
 // compressor, so this starts from the best of them all.
-fn spare_the_compressor(station: Station, found: [Order], work: Int, aim: Int = 0) -> Order {
+fn cut_compressor_time(station: Station, found: [Order], work: Int, aim: Int = 0) -> Order {
   starts = [cascade(station)] + found
-  start = starts.min_by(it => cost(station, it, :spare_the_compressor, aim))
+  start = starts.min_by(it => cost(station, it, :cut_compressor_time, aim))
     else panic("the cascade is one")
-  improve(station, start, :spare_the_compressor, work, aim)
+  improve(station, start, :cut_compressor_time, work, aim)
 }
 
 // Some bank starts above the cylinder's stop.
@@ -209,17 +209,17 @@ fn is_in_reach(station: Station, cylinder: Size) -> Bool {
 }
 
 // Gives the cylinders that are out of reach what air the others can spare. `found` has each
-// stage's order for those others, and `filling` is the connections that were kept of the last.
+// phase's order for those others, and `kept` is the connections that were kept of the last.
 fn share_the_rest(
   station: Station,
   found: [Order],
-  filling: [Connection],
+  kept: [Connection],
   work: Int,
 ) -> List<Connection> {
   plain = cascade(station)
   rest = Order { ..plain, cylinders: plain.cylinders.filter(at => not is_in_reach(station, at)) }
-  if rest.cylinders.is_empty() { return filling }
-  served_last = carry_out(station, filling + rest.connections())
+  if rest.cylinders.is_empty() { return kept }
+  served_last = carry_out(station, kept + rest.connections())
 
   // Even an order that fills one more is passed over. With another such cylinder on the sheet the
   // search could miss that order, and so fill fewer.
@@ -231,7 +231,7 @@ fn share_the_rest(
     Order { ..it, cylinders: rest.cylinders + it.cylinders },
   ])
 
-  order = spare_the_compressor(station, longer, work, aim)
+  order = cut_compressor_time(station, longer, work, aim)
   mixed = carry_out(station, order.connections())
   is_as_good = outcome(station, mixed, aim) <= outcome(station, served_last, aim)
   trim(station, if is_as_good { mixed } else { served_last }, work, aim)
@@ -239,14 +239,14 @@ fn share_the_rest(
 
 // The search first gets a sheet with only the cylinders that are in reach, so the others can't
 // change how many it fills, even by using up its work or its random numbers.
-pub fn best_plan(station: Station, work: Int = work_per_stage) -> Plan {
+pub fn best_plan(station: Station, work: Int = work_per_phase) -> Plan {
   claim is_safe(station, result.steps)
   claim ends_as_stepped(station, result)
 
   places = positions(station.boat.cylinders.size).filter(at => is_in_reach(station, at))
   in_reach = station.later(station.banks, places.map(at => station.boat.cylinders[at]))
   fullest = improve(in_reach, cascade(in_reach), :fill_one_more, work)
-  var order = spare_the_compressor(in_reach, [fullest], work)
+  var order = cut_compressor_time(in_reach, [fullest], work)
 
   // On a large sheet, the search hasn't the time to move every cylinder that it leaves short.
   choosy = choosy_cascade(in_reach)
@@ -256,12 +256,12 @@ pub fn best_plan(station: Station, work: Int = work_per_stage) -> Plan {
 
   trimmed = trim(in_reach, carry_out(in_reach, order.connections()), work)
 
-  // If they're all filled, the second stage spends air to save steps, and the first leaves more.
+  // If they're all filled, the second phase spends air to save steps, and the first leaves more.
   found = [fullest, order].map(it => Order { ..it, cylinders: it.cylinders.map(at => places[at]) })
-  filling = trimmed.map(it => Connection { ..it, cylinder: places[it.cylinder] })
+  kept = trimmed.map(it => Connection { ..it, cylinder: places[it.cylinder] })
 
   // The count is settled by now, so what's left to gain is worth less work.
-  carry_out(station, share_the_rest(station, found, filling, work / 4))
+  carry_out(station, share_the_rest(station, found, kept, work / 4))
 }
 
 // The plain cascade with no step dropped, if it fills every cylinder, and otherwise the best plan.

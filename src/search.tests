@@ -120,7 +120,7 @@ test "nor does it spend its air on cylinders that the banks start only just high
   lines = List.filled_by(8, at => "bank {at} 600 L 300 bar")
     + List.filled_by(500, at => "cylinder {at} 12 L 50 bar rated 200 bar")
     + List.filled_by(500, at => "cylinder small{at} 7 L 50 bar rated 299.9 bar")
-  expect full_count(station_of([lines.join("\n")]), work_per_stage) >= 500
+  expect full_count(station_of([lines.join("\n")]), work_per_phase) >= 500
 }
 
 test "with air to spare, a cylinder that can't be filled goes first, even with no time to search" {
@@ -220,25 +220,25 @@ test "on 12 real boats, it fills two more cylinders a boat than the plain cascad
 }
 
 // These boats have too little air for all their cylinders. At 1 L/min, a minute is a liter.
-test "on a real boat, the second stage leaves less for the compressor than the first alone" {
+test "on a real boat, the second phase leaves less for the compressor than the first alone" {
   set_time_limit(120s)
   (seed, least_saved) = each((4, 20), (9, 120), (11, 70), (21, 30))
   station = Station(Boat { ..real_station(u16(seed)).boat, compressor: 1 })
-  (first, both) = (score(station, first_stage_plan(station)), score(station, best_plan(station)))
+  (first, both) = (score(station, first_phase_plan(station)), score(station, best_plan(station)))
   expect both.0 <= first.0 and first.1 - both.1 >= least_saved
 }
 
-test "if every cylinder is filled, the second stage takes a quarter off the checklist" {
+test "if every cylinder is filled, the second phase takes a quarter off the checklist" {
   set_time_limit(120s)
   station = real_station(each(8, 16, 20))
   plan = best_plan(station)
   expect score(station, plan) == (0, 0)
-  expect plan.steps.size * 4 <= first_stage_plan(station).steps.size * 3
+  expect plan.steps.size * 4 <= first_phase_plan(station).steps.size * 3
 }
 
-fn first_stage_plan(station: Station) -> Plan {
-  order = improve(station, cascade(station), :fill_one_more, work_per_stage)
-  carry_out(station, trim(station, carry_out(station, order.connections()), work_per_stage))
+fn first_phase_plan(station: Station) -> Plan {
+  order = improve(station, cascade(station), :fill_one_more, work_per_phase)
+  carry_out(station, trim(station, carry_out(station, order.connections()), work_per_phase))
 }
 
 // A boat with 4 banks, whose own 21 cylinders are alike. The first three are guests'.
@@ -277,7 +277,7 @@ test "a step that gains nothing is dropped" {
 
   plan = carry_out(station, cascade(station).connections())
   expect plan.steps.size == 2
-  expect trim(station, plan, work_per_stage) == [Connection { bank: 1, cylinder: 0 }]
+  expect trim(station, plan, work_per_phase) == [Connection { bank: 1, cylinder: 0 }]
 }
 
 test "a step that only saves compressor time is kept" {
