@@ -30,7 +30,7 @@ test "the charge ends at the first bank that it can't finish, even if that one w
 
 test "banks with the same reading go in the sheet's order, though one has a little more air" {
   morning = station_of(["bank A 50 L 100 bar rated 300 bar", "bank B 50 L 100 bar rated 300 bar"])
-  noon = morning.later([morning.banks[0], morning.banks[1] + 1_000_000], [])
+  noon = morning.with_banks([morning.banks[0], morning.banks[1] + 1_000_000])
   expect charge_for(noon, 1440).boosts
     == [Boost { bank: 0, from: 100, to: 300 }, Boost { bank: 1, from: 100, to: 300 }]
 }

@@ -57,7 +57,8 @@ test "the smallest gap shows on a gauge" {
 test "a later plan starts from exactly the air that's left, and not from its reading" {
   morning = two_banks()
   first = carry_out(morning, [Connection { bank: 0, cylinder: 0 }])
-  noon = morning.later(first.banks.map(it => it.density), morning.boat.cylinders[2..])
+  noon = morning.with_banks(first.banks.map(it => it.density))
+    .with_cylinders(morning.boat.cylinders[2..])
   second = carry_out(noon, [Connection { bank: 0, cylinder: 0 }])
 
   both =

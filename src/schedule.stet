@@ -128,7 +128,7 @@ fn cylinders_of(round: Round, overdue: Set<Text>) -> List<Cylinder> {
 // How many of the station's cylinders its plan leaves full, if the banks are first charged this
 // long.
 fn full_after(station: Station, minutes: Int, work: Int) -> Int {
-  charged = station.later(charge_for(station, minutes).banks, station.boat.cylinders)
+  charged = station.with_banks(charge_for(station, minutes).banks)
   summarize(charged, best_plan(charged, work)).count(row => row.status is :full)
 }
 
@@ -195,7 +195,7 @@ fn plan_stage(
 
   match day.events[at] {
     :round(round) => {
-      station = now.later(now.banks, cylinders_of(round, overdue))
+      station = now.with_cylinders(cylinders_of(round, overdue))
       is_sparing = style is :sparing and day.events[at + 1..].any(event => event is :round(_))
       plan = if is_sparing { sparing_plan(station, work) } else { best_plan(station, work) }
       Stage { station, action: :round(round.name, plan) }
@@ -203,7 +203,7 @@ fn plan_stage(
     :charge(minutes) => Stage { station: now, action: :charge(charge_for(now, minutes)) }
     :charge_as_needed => {
       some(:round(round)) = day.events.get(at + 1) else panic("a round follows a charge as needed")
-      minutes = minutes_needed(now.later(now.banks, cylinders_of(round, overdue)), work)
+      minutes = minutes_needed(now.with_cylinders(cylinders_of(round, overdue)), work)
       Stage { station: now, action: :charge(charge_for(now, minutes)) }
     }
   }
@@ -220,7 +220,7 @@ fn plan_in_style(day: Day, style: Style, work: Int) -> Schedule {
     invariant follows_on(morning, stages.last(), now)
 
     stage = plan_stage(day, at, now, overdue, style, work)
-    now = now.later(stage.banks_left(), [])
+    now = now.with_banks(stage.banks_left())
     stages.push(stage)
   }
 

@@ -99,21 +99,21 @@ fn model_day(day: Day, is_sparing: Bool, work: Int) -> (Int, List<Action>) {
   var now = Station(day.boat), full = 0, actions = List<Action>()
   for at, event in day.events {
     later = day.events[at + 1..].filter_map(it => {
-      if it is :round(round) { now.later(now.banks, cylinders_of(round, overdue)) } else { none }
+      if it is :round(round) { now.with_cylinders(cylinders_of(round, overdue)) } else { none }
     })
 
     if event is :round(round) {
-      station = now.later(now.banks, cylinders_of(round, overdue))
+      station = now.with_cylinders(cylinders_of(round, overdue))
       is_easy = summarize(station, by_hand(station)).all(row => row.status is :full)
       is_by_hand = is_sparing and is_easy and not later.is_empty()
       plan = if is_by_hand { by_hand(station) } else { best_plan(station, work) }
       full += summarize(station, plan).count(row => row.status is :full)
-      now = now.later(plan.banks.map(bank => bank.density), [])
+      now = now.with_banks(plan.banks.map(bank => bank.density))
       actions.push(:round(round.name, plan))
     } else {
       minutes = if event is :charge(asked) { asked } else { minutes_needed(later[0], work) }
       charge = charge_for(now, minutes)
-      now = now.later(charge.banks, [])
+      now = now.with_banks(charge.banks)
       actions.push(:charge(charge))
     }
   }

@@ -43,15 +43,15 @@ fn cascade(station: Station) -> Order {
 fn choosy_cascade(station: Station) -> Order {
   plain = cascade(station)
   turn = Order { cylinders: [0], banks: plain.banks }.connections()
-  var now = station.later(station.banks, []), filled = List<Size>(), waiting = List<Size>()
+  var now = station.with_cylinders([]), filled = List<Size>(), waiting = List<Size>()
   for at in plain.cylinders {
-    alone = now.later(now.banks, [station.boat.cylinders[at]])
+    alone = now.with_cylinders([station.boat.cylinders[at]])
     plan = carry_out(alone, turn)
     if plan.cylinders[0].density < alone.full_density(0) {
       waiting.push(at)
     } else {
       filled.push(at)
-      now = now.later(plan.banks.map(bank => bank.density), [])
+      now = now.with_banks(plan.banks.map(bank => bank.density))
     }
   }
 
@@ -244,7 +244,7 @@ pub fn best_plan(station: Station, work: Int = work_per_phase) -> Plan {
   claim ends_as_stepped(station, result)
 
   places = positions(station.boat.cylinders.size).filter(at => is_in_reach(station, at))
-  in_reach = station.later(station.banks, places.map(at => station.boat.cylinders[at]))
+  in_reach = station.with_cylinders(places.map(at => station.boat.cylinders[at]))
   fullest = improve(in_reach, cascade(in_reach), :fill_one_more, work)
   var order = cut_compressor_time(in_reach, [fullest], work)
 

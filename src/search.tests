@@ -138,10 +138,10 @@ test "with air to spare, a cylinder that can't be filled goes first, even with n
 fn expect_none_is_lost(station: Station, others: [(u8, Cylinder)], work: Int) {
   var boat = station.boat, full = full_count(station, work)
   for (place, cylinder) in others {
-    stop = station.later(station.banks, [cylinder]).stops[0]
+    stop = station.with_cylinders([cylinder]).stops[0]
     if boat.banks.any(bank => bank.pressure > stop) { continue }
     boat.cylinders.insert(place % (boat.cylinders.size + 1), cylinder)
-    now_full = full_count(station.later(station.banks, boat.cylinders), work)
+    now_full = full_count(station.with_cylinders(boat.cylinders), work)
     expect now_full >= full
     full = now_full
   }

@@ -100,13 +100,21 @@ pub fn Station.new(take boat: Boat) -> Station {
   Station { boat, filling, sea, banks, stops }
 }
 
-// The same boat later in the day, with this air in its banks and these cylinders to fill.
-pub fn Station.later(self, banks: [Density], cylinders: [Cylinder]) -> Station {
+// The same boat and cylinders, with this air in the banks.
+pub fn Station.with_banks(self, banks: [Density]) -> Station {
   require banks.size == @boat.banks.size
-  claim result.boat == Boat { ..@boat, cylinders } and result.banks == banks
+  claim result.boat == @boat and result.banks == banks
 
+  Station { boat: @boat, filling: @filling, sea: @sea, banks, stops: @stops }
+}
+
+// The same boat and air, with these cylinders to fill in place of its own.
+pub fn Station.with_cylinders(self, cylinders: [Cylinder]) -> Station {
+  claim result.boat == Boat { ..@boat, cylinders } and result.banks == @banks
+
+  boat = Boat { ..copy @boat, cylinders }
   stops = cylinders.map(cylinder => stop_pressure(@filling, @sea, cylinder.rated, @boat.target))
-  Station { boat: Boat { ..copy @boat, cylinders }, filling: @filling, sea: @sea, banks, stops }
+  Station { boat, filling: @filling, sea: @sea, banks: @banks, stops }
 }
 
 pub fn Station.full_density(self, cylinder: Size) -> Density { @filling.density(@stops[cylinder]) }
