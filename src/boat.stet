@@ -22,6 +22,9 @@ pub data Boat {
   cylinders: List<Cylinder>,
 }
 
+// A plan knows each bank and cylinder by its position on the sheet.
+pub fn positions(count: Size) -> List<Size> { List.filled_by(count, at => Size(at)) }
+
 pub fn Bank.rating(self) -> Rating {
   @rated else panic("only a day charges banks, and it rates them all")
 }

@@ -1,4 +1,5 @@
 // Runs the compressor into the banks, one at a time, at the filling temperature.
+import ./boat { positions }
 import ./gas { Density, Pressure }
 import ./station { Station }
 import ./summary { free_air, minutes_to_deliver }
@@ -45,9 +46,7 @@ pub spec fn is_safe_charge(station: Station, charge: Charge) -> Bool {
 
 // The highest reading goes first, and ties go in the sheet's order.
 fn charging_order(station: Station) -> List<Size> {
-  List
-    .filled_by(station.banks.size, at => Size(at))
-    .sorted_by(at => -station.filling.reading(station.banks[at]).units)
+  positions(station.banks.size).sorted_by(at => -station.filling.reading(station.banks[at]).units)
 }
 
 pub fn charge_for(station: Station, allowed: Int) -> Charge {

@@ -4,7 +4,7 @@ import ./boat { Day }
 import ./charge { Charge, refill_minutes }
 import ./report { duration, report }
 import ./schedule { Schedule, is_safe_day, is_safe_stage }
-import ./summary { compressor_minutes, summarize }
+import ./summary { compressor_minutes, count_full, count_short, summarize }
 
 pub fn day_report(day: Day, schedule: Schedule) -> Text {
   proved require is_safe_day(day, schedule)
@@ -55,8 +55,8 @@ fn totals(schedule: Schedule) -> Text {
     match stage.action {
       :round(_, plan) => {
         rows = summarize(stage.station, plan)
-        full += rows.count(row => row.status is :full)
-        short += rows.count(row => row.status is :short)
+        full += count_full(rows)
+        short += count_short(rows)
         topping_up += compressor_minutes(rows, stage.station.boat.compressor)
       }
       :charge(charge) => charging += charge.minutes

@@ -5,7 +5,8 @@ import ./instruction { Instruction, instructions_for }
 import ./plan { Plan, ends_as_stepped, is_safe }
 import ./station { Station, safe_pressure }
 import ./summary {
-  Row, bank_readings, compressor_minutes, most_in_the_sea, ratings_below_target, summarize,
+  Row, bank_readings, compressor_minutes, count_full, count_short, most_in_the_sea,
+  ratings_below_target, summarize,
 }
 
 pub fn report(station: Station, plan: Plan) -> Text {
@@ -122,7 +123,6 @@ fn banks_after(station: Station, readings: [Pressure]) -> Text {
 }
 
 fn totals(station: Station, rows: [Row]) -> Text {
-  full = rows.count(row => row.status is :full)
   minutes = compressor_minutes(rows, station.boat.compressor)
   time = if minutes == 0 {
     "none"
@@ -130,7 +130,7 @@ fn totals(station: Station, rows: [Row]) -> Text {
     "{duration(minutes)} at {station.boat.compressor.text().without_trailing_zeros()} L/min"
   }
 
-  "{full} full, {rows.size - full} short.\nCompressor time remaining: {time}.\n"
+  "{count_full(rows)} full, {count_short(rows)} short.\nCompressor time remaining: {time}.\n"
 }
 
 pub fn duration(minutes: Int) -> Text {

@@ -5,7 +5,7 @@ import ./gas { Density }
 import ./plan { Plan, ends_as_stepped, is_safe }
 import ./search { best_plan, sparing_plan, work_per_phase }
 import ./station { Station }
-import ./summary { summarize }
+import ./summary { count_full, count_short, summarize }
 
 pub type Action = round(name: Text, plan: Plan) | charge(Charge)
 
@@ -129,7 +129,7 @@ fn cylinders_of(round: Round, overdue: Set<Text>) -> List<Cylinder> {
 // long.
 fn full_after(station: Station, minutes: Int, work: Int) -> Int {
   charged = station.with_banks(charge_for(station, minutes).banks)
-  summarize(charged, best_plan(charged, work)).count(row => row.status is :full)
+  count_full(summarize(charged, best_plan(charged, work)))
 }
 
 // A time up to `most` that fills the `wanted` cylinders, when a minute less doesn't. It strides
@@ -234,7 +234,7 @@ fn Schedule.short_count(self) -> Size {
   var short: Size = 0
   for stage in @stages {
     :round(_, plan) = stage.action else continue
-    short += summarize(stage.station, plan).count(row => row.status is :short)
+    short += count_short(summarize(stage.station, plan))
   }
 
   short

@@ -2,9 +2,10 @@
 // least for the compressor, and then has the fewest steps. How many it fills is settled
 // without the cylinders that no bank starts high enough for.
 import random { Rng }
+import ./boat { positions }
 import ./plan { Connection, Plan, carry_out, ends_as_stepped, is_safe }
 import ./station { Station }
-import ./summary { Row, compressor_minutes, summarize, total_missing }
+import ./summary { Row, compressor_minutes, count_short, summarize, total_missing }
 
 // Each phase of the search may try this many connections. It's a count and not a time, and the seed
 // is fixed, so that a sheet always gives the same plan.
@@ -58,8 +59,6 @@ fn choosy_cascade(station: Station) -> Order {
   Order { ..plain, cylinders: filled + waiting }
 }
 
-fn positions(count: Size) -> List<Size> { List.filled_by(count, at => Size(at)) }
-
 // Swaps two cylinders or two banks, or moves one to another place.
 fn Order.vary(edit self, edit rng: Rng) {
   edit list = if rng.below(@cylinders.size + @banks.size) < @banks.size {
@@ -77,7 +76,7 @@ fn Order.vary(edit self, edit rng: Rng) {
 type Phase = fill_one_more | cut_compressor_time
 
 // How far the number of short cylinders is from the aim, which is 0 until that number is settled.
-fn miss(rows: [Row], aim: Int) -> Int { (rows.count(row => row.status is :short) - aim).abs() }
+fn miss(rows: [Row], aim: Int) -> Int { (count_short(rows) - aim).abs() }
 
 // Lower is better. The first part is the miss.
 type Cost = (Int, i128, i128)
@@ -223,7 +222,7 @@ fn share_the_rest(
 
   // Even an order that fills one more is passed over. With another such cylinder on the sheet the
   // search could miss that order, and so fill fewer.
-  aim = summarize(station, served_last).count(row => row.status is :short)
+  aim = count_short(summarize(station, served_last))
 
   // Serving them earlier may save the compressor some time.
   longer = found.flat_map(it => [
@@ -271,6 +270,6 @@ pub fn sparing_plan(station: Station, work: Int) -> Plan {
   claim ends_as_stepped(station, result)
 
   plain = carry_out(station, cascade(station).connections())
-  if summarize(station, plain).all(row => row.status is :full) { return plain }
+  if count_short(summarize(station, plain)) == 0 { return plain }
   best_plan(station, work)
 }

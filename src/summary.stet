@@ -127,6 +127,9 @@ pub fn bank_readings(station: Station, plan: Plan) -> List<Pressure> {
   plan.banks.map(bank => station.filling.reading(bank.density))
 }
 
+pub fn count_full(rows: [Row]) -> Size { rows.count(row => row.status is :full) }
+pub fn count_short(rows: [Row]) -> Size { rows.count(row => row.status is :short) }
+
 pub fn total_missing(rows: [Row]) -> i128 { rows.sum(row => i128(row.missing)) }
 
 // The fewest whole minutes in which the compressor delivers all that's missing.

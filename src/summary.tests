@@ -14,6 +14,7 @@ test "each cylinder but the overdue one is full or short, even if it's never con
   rows = summarize(station, carry_out(station, [Connection { bank: 0, cylinder: 0 }]))
   expect rows.map(row => (row.cylinder, row.status))
     == [(0, :full), (2, :short), (3, :full), (4, :full)]
+  expect count_full(rows) == 3 and count_short(rows) == 1
   expect compressor_minutes(rows, 250) == 1
 }
 
