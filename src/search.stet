@@ -1,8 +1,9 @@
 // Chooses the order of the connections. The best plan fills the most cylinders, then leaves the
 // least for the compressor, and then has the fewest steps. How many it fills is settled
 // without the cylinders that no bank starts high enough for.
-import random { Rng }
+import random
 import ./boat { positions }
+import ./order { Order, cascade, choosy_cascade }
 import ./plan { Connection, Plan, carry_out, ends_as_stepped, is_safe }
 import ./station { Station }
 import ./summary { Row, compressor_minutes, count_short, summarize, total_missing }
@@ -10,66 +11,6 @@ import ./summary { Row, compressor_minutes, count_short, summarize, total_missin
 // Each phase of the search may try this many connections. It's a count and not a time, and the seed
 // is fixed, so that a sheet always gives the same plan.
 pub const work_per_phase = 20_000_000
-
-// Each cylinder in turn is offered each bank in turn.
-data Order { cylinders: List<Size>, banks: List<Size> }
-
-fn Order.connections(self) -> List<Connection> {
-  var connections = List<Connection>()
-  connections.reserve(@cylinders.size * @banks.size)
-  for cylinder in @cylinders {
-    for bank in @banks { connections.push(Connection { bank, cylinder }) }
-  }
-
-  connections
-}
-
-// The classic cascade: the banks from lowest to highest, and first the cylinders that need least.
-fn cascade(station: Station) -> Order {
-  boat = station.boat
-  need = List.filled_by(boat.cylinders.size, at => {
-    cylinder = station.cylinder_at_start(at)
-    (station.full_density(at) - cylinder.density) * cylinder.volume.units
-  })
-
-  Order {
-    cylinders: positions(boat.cylinders.size)
-      .filter(at => not boat.cylinders[at].is_overdue and need[at] > 0)
-      .sorted_by(at => need[at]),
-    banks: positions(boat.banks.size).sorted_by(at => station.banks[at]),
-  }
-}
-
-// The cascade, but a cylinder that wouldn't be filled at its turn waits until the end.
-fn choosy_cascade(station: Station) -> Order {
-  plain = cascade(station)
-  turn = Order { cylinders: [0], banks: plain.banks }.connections()
-  var now = station.with_cylinders([]), filled = List<Size>(), waiting = List<Size>()
-  for at in plain.cylinders {
-    alone = now.with_cylinders([station.boat.cylinders[at]])
-    plan = carry_out(alone, turn)
-    if plan.cylinders[0].density < alone.full_density(0) {
-      waiting.push(at)
-    } else {
-      filled.push(at)
-      now = now.with_banks(plan.banks.map(bank => bank.density))
-    }
-  }
-
-  Order { ..plain, cylinders: filled + waiting }
-}
-
-// Swaps two cylinders or two banks, or moves one to another place.
-fn Order.vary(edit self, edit rng: Rng) {
-  edit list = if rng.below(@cylinders.size + @banks.size) < @banks.size {
-    @banks
-  } else {
-    @cylinders
-  }
-
-  (from, to) = (rng.below(list.size), rng.below(list.size))
-  if rng.chance(0.5) { list.swap(from, to) } else { list.insert(to, list.remove(from)) }
-}
 
 // A count of full cylinders changes too seldom to steer by. So the first phase works on whichever
 // short cylinder is nearest to full, and only the second minds the total that's missing.
