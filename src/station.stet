@@ -101,20 +101,19 @@ pub fn Station.new(take boat: Boat) -> Station {
 }
 
 // The same boat and cylinders, with this air in the banks.
-pub fn Station.with_banks(self, banks: [Density]) -> Station {
+pub fn Station.with_banks(take self, banks: [Density]) -> Station {
   require banks.size == @boat.banks.size
-  claim result.boat == @boat and result.banks == banks
+  claim result.boat == old @boat and result.banks == banks
 
-  Station { boat: @boat, filling: @filling, sea: @sea, banks, stops: @stops }
+  Station { ..self, banks }
 }
 
 // The same boat and air, with these cylinders to fill in place of its own.
-pub fn Station.with_cylinders(self, cylinders: [Cylinder]) -> Station {
-  claim result.boat == Boat { ..@boat, cylinders } and result.banks == @banks
+pub fn Station.with_cylinders(take self, cylinders: [Cylinder]) -> Station {
+  claim result.boat == Boat { ..old @boat, cylinders } and result.banks == old @banks
 
-  boat = Boat { ..copy @boat, cylinders }
   stops = cylinders.map(cylinder => stop_pressure(@filling, @sea, cylinder.rated, @boat.target))
-  Station { boat, filling: @filling, sea: @sea, banks: @banks, stops }
+  Station { ..self, boat: Boat { ..@boat, cylinders }, stops }
 }
 
 pub fn Station.full_density(self, cylinder: Size) -> Density { @filling.density(@stops[cylinder]) }
