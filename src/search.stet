@@ -12,23 +12,32 @@ import ./summary { Row, compressor_minutes, count_short, summarize, total_missin
 // is fixed, so that a sheet always gives the same plan.
 pub const work_per_phase = 20_000_000
 
+// A search for a plan that leaves `wanted_short` of the station's cylinders short. Each of its
+// phases, and its trim, may do `work`.
+type Search { station: read Station, wanted_short: Size, work: Int }
+
+// How far these rows are from the number short that's wanted, in either direction.
+fn Search.distance(self, rows: [Row]) -> Int { (count_short(rows) - @wanted_short).abs() }
+
 // A count of full cylinders changes too seldom to steer by. So the first phase works on whichever
 // short cylinder is nearest to full, and only the second minds the total that's missing.
 type Phase = fill_one_more | cut_compressor_time
 
-// How far the number of short cylinders is from the aim, which is 0 until that number is settled.
-fn miss(rows: [Row], aim: Int) -> Int { (count_short(rows) - aim).abs() }
+// Lower is better. Each phase has its own way to choose between orders at the same distance.
+data Cost { distance: Int, tie_breaks: (i128, i128) }
 
-// Lower is better. The first part is the miss.
-type Cost = (Int, i128, i128)
+Cost is Ordered
 
-fn cost(station: Station, order: Order, phase: Phase, aim: Int = 0) -> Cost {
-  plan = carry_out(station, order.connections())
-  rows = summarize(station, plan)
+fn Search.cost(self, order: Order, phase: Phase) -> Cost {
+  plan = carry_out(@station, order.connections())
+  rows = summarize(@station, plan)
 
-  match phase {
-    :fill_one_more => (miss(rows, aim), least_missing(rows), total_missing(rows))
-    :cut_compressor_time => (miss(rows, aim), total_missing(rows), plan.steps.size)
+  Cost {
+    distance: @distance(rows),
+    tie_breaks: match phase {
+      :fill_one_more => (least_missing(rows), total_missing(rows))
+      :cut_compressor_time => (total_missing(rows), plan.steps.size)
+    },
   }
 }
 
@@ -44,22 +53,22 @@ fn least_missing(rows: [Row]) -> Int {
 
 // Late acceptance hill climbing: a varied order is kept if it's no worse than the current one, or
 // than the one of some tries ago. That lets the search leave a local optimum.
-fn improve(station: Station, take start: Order, phase: Phase, work: Int, aim: Int = 0) -> Order {
+fn Search.improve(self, take start: Order, phase: Phase) -> Order {
   if start.cylinders.is_empty() or start.banks.is_empty() { return start }
-  work_per_try = (station.boat.cylinders.size + 1) * (start.banks.size + 1)
-  tries = min(work / work_per_try, 200 * (start.cylinders.size + start.banks.size).pow(2))
+  work_per_try = (@station.boat.cylinders.size + 1) * (start.banks.size + 1)
+  tries = min(@work / work_per_try, 200 * (start.cylinders.size + start.banks.size).pow(2))
 
   var rng = random.new(0)
-  var current = start, current_cost = cost(station, current, phase, aim)
+  var current = start, current_cost = @cost(current, phase)
   var best = copy current, best_cost = current_cost
   var history = List.filled(1 + tries / 200, current_cost)
   for tried in 0..tries {
-    if phase is :fill_one_more and best_cost.0 == 0 { break }  // They're all full.
+    if phase is :fill_one_more and best_cost.distance == 0 { break }
 
     var varied = copy current
     varied.vary(edit rng)
     if rng.chance(0.3) { varied.vary(edit rng) }
-    varied_cost = cost(station, varied, phase, aim)
+    varied_cost = @cost(varied, phase)
     edit earlier_cost = history[tried % history.size]
     if varied_cost <= max(current_cost, earlier_cost) {
       current = varied
@@ -76,30 +85,45 @@ fn improve(station: Station, take start: Order, phase: Phase, work: Int, aim: In
   best
 }
 
-// The miss, and the compressor's minutes.
-fn outcome(station: Station, plan: Plan, aim: Int) -> (Int, Int) {
-  proved require ends_as_stepped(station, plan)
+// The first phase, which starts from the plain cascade.
+fn Search.fill_one_more(self) -> Order { @improve(cascade(@station), :fill_one_more) }
 
-  rows = summarize(station, plan)
-  (miss(rows, aim), compressor_minutes(rows, station.boat.compressor))
+// The second phase. An order that fills no more than the plain cascade may only leave more for the
+// compressor, so this starts from the best of them all.
+fn Search.cut_compressor_time(self, found: [Order]) -> Order {
+  starts = [cascade(@station)] + found
+  start = starts.min_by(it => @cost(it, :cut_compressor_time)) else panic("the cascade is one")
+  @improve(start, :cut_compressor_time)
+}
+
+// What a plan is worth to the crew, who can't see less than a minute. Lower is better.
+data Outcome { distance: Int, minutes: Int }
+
+Outcome is Ordered
+
+fn Search.outcome(self, plan: Plan) -> Outcome {
+  proved require ends_as_stepped(@station, plan)
+
+  rows = summarize(@station, plan)
+  Outcome { distance: @distance(rows), minutes: compressor_minutes(rows, @station.boat.compressor) }
 }
 
 // Drops each step that neither fills a cylinder nor saves the compressor a minute. It starts with
 // the last, where the banks have least to give. Dropping a step can make a later one useless, or
 // leave air that's worth a new step at the end. So it goes on until nothing changes, or its work is
 // used up.
-fn trim(station: Station, plan: Plan, work: Int, aim: Int = 0) -> List<Connection> {
-  proved require ends_as_stepped(station, plan)
+fn Search.trim(self, plan: Plan) -> List<Connection> {
+  proved require ends_as_stepped(@station, plan)
 
-  var kept = plan.steps.map(step => step.connection), best = outcome(station, plan, aim)
-  var tries_left = work / (kept.size + plan.cylinders.size + plan.banks.size + 1)
+  var kept = plan.steps.map(step => step.connection), best = @outcome(plan)
+  var tries_left = @work / (kept.size + plan.cylinders.size + plan.banks.size + 1)
   loop {
     size_before = kept.size
     tries = min(size_before, tries_left)
     tries_left -= tries
     for at in reverse size_before - tries..size_before {
       dropped = kept.remove(at)
-      without = outcome(station, carry_out(station, kept), aim)
+      without = @outcome(carry_out(@station, kept))
       if without <= best { best = without } else { kept.insert(at, dropped) }
     }
 
@@ -107,10 +131,10 @@ fn trim(station: Station, plan: Plan, work: Int, aim: Int = 0) -> List<Connectio
     if kept.size < size_before { continue }
 
     best_before = best
-    for connection in leftovers(station, carry_out(station, kept)).first_items(tries_left) {
+    for connection in leftovers(@station, carry_out(@station, kept)).first_items(tries_left) {
       tries_left -= 1
       kept.push(connection)
-      longer = outcome(station, carry_out(station, kept), aim)
+      longer = @outcome(carry_out(@station, kept))
       if longer < best { best = longer } else { kept.pop() }
     }
 
@@ -134,13 +158,8 @@ fn leftovers(station: Station, plan: Plan) -> List<Connection> {
   connections
 }
 
-// The second phase. An order that fills no more than the plain cascade may only leave more for the
-// compressor, so this starts from the best of them all.
-fn cut_compressor_time(station: Station, found: [Order], work: Int, aim: Int = 0) -> Order {
-  starts = [cascade(station)] + found
-  start = starts.min_by(it => cost(station, it, :cut_compressor_time, aim))
-    else panic("the cascade is one")
-  improve(station, start, :cut_compressor_time, work, aim)
+fn short_after(station: Station, order: Order) -> Size {
+  count_short(summarize(station, carry_out(station, order.connections())))
 }
 
 // Some bank starts above the cylinder's stop.
@@ -163,7 +182,7 @@ fn share_the_rest(
 
   // Even an order that fills one more is passed over. With another such cylinder on the sheet the
   // search could miss that order, and so fill fewer.
-  aim = count_short(summarize(station, served_last))
+  search = Search { station, wanted_short: count_short(summarize(station, served_last)), work }
 
   // Serving them earlier may save the compressor some time.
   longer = found.flat_map(it => [
@@ -171,10 +190,10 @@ fn share_the_rest(
     Order { ..it, cylinders: rest.cylinders + it.cylinders },
   ])
 
-  order = cut_compressor_time(station, longer, work, aim)
+  order = search.cut_compressor_time(longer)
   mixed = carry_out(station, order.connections())
-  is_as_good = outcome(station, mixed, aim) <= outcome(station, served_last, aim)
-  trim(station, if is_as_good { mixed } else { served_last }, work, aim)
+  is_as_good = search.outcome(mixed) <= search.outcome(served_last)
+  search.trim(if is_as_good { mixed } else { served_last })
 }
 
 // The search first gets a sheet with only the cylinders that are in reach, so the others can't
@@ -185,16 +204,15 @@ pub fn best_plan(station: Station, work: Int = work_per_phase) -> Plan {
 
   places = positions(station.boat.cylinders.size).filter(at => is_in_reach(station, at))
   in_reach = station.with_cylinders(places.map(at => station.boat.cylinders[at]))
-  fullest = improve(in_reach, cascade(in_reach), :fill_one_more, work)
-  var order = cut_compressor_time(in_reach, [fullest], work)
+  search = Search { station: in_reach, wanted_short: 0, work }
+  fullest = search.fill_one_more()
+  var order = search.cut_compressor_time([fullest])
 
   // On a large sheet, the search hasn't the time to move every cylinder that it leaves short.
   choosy = choosy_cascade(in_reach)
-  if cost(in_reach, choosy, :fill_one_more).0 < cost(in_reach, order, :fill_one_more).0 {
-    order = choosy
-  }
+  if short_after(in_reach, choosy) < short_after(in_reach, order) { order = choosy }
 
-  trimmed = trim(in_reach, carry_out(in_reach, order.connections()), work)
+  trimmed = search.trim(carry_out(in_reach, order.connections()))
 
   // If they're all filled, the second phase spends air to save steps, and the first leaves more.
   found = [fullest, order].map(it => Order { ..it, cylinders: it.cylinders.map(at => places[at]) })

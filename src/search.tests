@@ -237,8 +237,8 @@ test "if every cylinder is filled, the second phase takes a quarter off the chec
 }
 
 fn first_phase_plan(station: Station) -> Plan {
-  order = improve(station, cascade(station), :fill_one_more, work_per_phase)
-  carry_out(station, trim(station, carry_out(station, order.connections()), work_per_phase))
+  search = Search { station, wanted_short: 0, work: work_per_phase }
+  carry_out(station, search.trim(carry_out(station, search.fill_one_more().connections())))
 }
 
 // A boat with 4 banks, whose own 21 cylinders are alike. The first three are guests'.
@@ -277,7 +277,8 @@ test "a step that gains nothing is dropped" {
 
   plan = carry_out(station, cascade(station).connections())
   expect plan.steps.size == 2
-  expect trim(station, plan, work_per_phase) == [Connection { bank: 1, cylinder: 0 }]
+  search = Search { station, wanted_short: 0, work: work_per_phase }
+  expect search.trim(plan) == [Connection { bank: 1, cylinder: 0 }]
 }
 
 test "a step that only saves compressor time is kept" {
