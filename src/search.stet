@@ -158,8 +158,36 @@ fn leftovers(station: Station, plan: Plan) -> List<Connection> {
   connections
 }
 
+// The connections that settle how many are filled, and the order that each phase ended with. If all
+// are filled, the second phase spends air to save steps, so the first may leave more to share.
+data Found { connections: List<Connection>, orders: List<Order> }
+
+// Runs both phases, and trims the best order that it knows.
+fn fill_the_most(station: Station, work: Int) -> Found {
+  search = Search { station, wanted_short: 0, work }
+  first = search.fill_one_more()
+  second = or_choosy_cascade(station, search.cut_compressor_time([first]))
+  connections = search.trim(carry_out(station, second.connections()))
+  Found { connections, orders: [first, second] }
+}
+
+// On a large sheet, the search hasn't the time to move every cylinder that it leaves short. The
+// choosy cascade may then fill more than its order does.
+fn or_choosy_cascade(station: Station, take order: Order) -> Order {
+  choosy = choosy_cascade(station)
+  if short_after(station, choosy) < short_after(station, order) { choosy } else { order }
+}
+
 fn short_after(station: Station, order: Order) -> Size {
   count_short(summarize(station, carry_out(station, order.connections())))
+}
+
+// What was found for some of a sheet's cylinders, which are at these places on the whole sheet.
+fn Found.on_whole_sheet(self, places: [Size]) -> Found {
+  Found {
+    connections: @connections.map(it => Connection { ..it, cylinder: places[it.cylinder] }),
+    orders: @orders.map(it => Order { ..it, cylinders: it.cylinders.map(at => places[at]) }),
+  }
 }
 
 // Some bank starts above the cylinder's stop.
@@ -167,59 +195,44 @@ fn is_in_reach(station: Station, cylinder: Size) -> Bool {
   station.banks.any(density => density > station.full_density(cylinder))
 }
 
-// Gives the cylinders that are out of reach what air the others can spare. `found` has each
-// phase's order for those others, and `kept` is the connections that were kept of the last.
-fn share_the_rest(
-  station: Station,
-  found: [Order],
-  kept: [Connection],
-  work: Int,
-) -> List<Connection> {
+// The search gets a sheet with only the cylinders that are in reach, so the others can't change how
+// many it fills, even by using up its work or its random numbers.
+fn fill_those_in_reach(station: Station, work: Int) -> Found {
+  places = positions(station.boat.cylinders.size).filter(at => is_in_reach(station, at))
+  in_reach = station.with_cylinders(places.map(at => station.boat.cylinders[at]))
+  fill_the_most(in_reach, work).on_whole_sheet(places)
+}
+
+// Gives the cylinders that are out of reach what air the others can spare.
+fn share_the_rest(station: Station, found: Found, work: Int) -> List<Connection> {
   plain = cascade(station)
   rest = Order { ..plain, cylinders: plain.cylinders.filter(at => not is_in_reach(station, at)) }
-  if rest.cylinders.is_empty() { return kept }
-  served_last = carry_out(station, kept + rest.connections())
+  if rest.cylinders.is_empty() { return found.connections }
+  served_last = carry_out(station, found.connections + rest.connections())
 
   // Even an order that fills one more is passed over. With another such cylinder on the sheet the
   // search could miss that order, and so fill fewer.
   search = Search { station, wanted_short: count_short(summarize(station, served_last)), work }
 
   // Serving them earlier may save the compressor some time.
-  longer = found.flat_map(it => [
+  starts = found.orders.flat_map(it => [
     Order { ..it, cylinders: it.cylinders + rest.cylinders },
     Order { ..it, cylinders: rest.cylinders + it.cylinders },
   ])
 
-  order = search.cut_compressor_time(longer)
-  mixed = carry_out(station, order.connections())
+  mixed = carry_out(station, search.cut_compressor_time(starts).connections())
   is_as_good = search.outcome(mixed) <= search.outcome(served_last)
   search.trim(if is_as_good { mixed } else { served_last })
 }
 
-// The search first gets a sheet with only the cylinders that are in reach, so the others can't
-// change how many it fills, even by using up its work or its random numbers.
 pub fn best_plan(station: Station, work: Int = work_per_phase) -> Plan {
   claim is_safe(station, result.steps)
   claim ends_as_stepped(station, result)
 
-  places = positions(station.boat.cylinders.size).filter(at => is_in_reach(station, at))
-  in_reach = station.with_cylinders(places.map(at => station.boat.cylinders[at]))
-  search = Search { station: in_reach, wanted_short: 0, work }
-  fullest = search.fill_one_more()
-  var order = search.cut_compressor_time([fullest])
-
-  // On a large sheet, the search hasn't the time to move every cylinder that it leaves short.
-  choosy = choosy_cascade(in_reach)
-  if short_after(in_reach, choosy) < short_after(in_reach, order) { order = choosy }
-
-  trimmed = search.trim(carry_out(in_reach, order.connections()))
-
-  // If they're all filled, the second phase spends air to save steps, and the first leaves more.
-  found = [fullest, order].map(it => Order { ..it, cylinders: it.cylinders.map(at => places[at]) })
-  kept = trimmed.map(it => Connection { ..it, cylinder: places[it.cylinder] })
+  found = fill_those_in_reach(station, work)
 
   // The count is settled by now, so what's left to gain is worth less work.
-  carry_out(station, share_the_rest(station, found, kept, work / 4))
+  carry_out(station, share_the_rest(station, found, work / 4))
 }
 
 // The plain cascade with no step dropped, if it fills every cylinder, and otherwise the best plan.
