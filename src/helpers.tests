@@ -5,6 +5,15 @@ import ./station { Station }
 
 pub const settings = "filling 35 C\nsea 26 C\ncompressor 250 L/min\n"
 
+// What follows the name on an ordinary cylinder's line.
+pub const tank = "12 L 50 bar rated 232 bar"
+
+// Returns the message for a sheet that has these lines after its three settings.
+pub fn refusal(lines: Str) -> Text {
+  _ = sheet.read(settings + lines) catch e { return e.message }
+  "accepted"
+}
+
 pub fn read_boat(text: Str) -> Boat {
   :single(boat) = sheet.read(text) else panic("this sheet isn't meant to be a day")
   boat
