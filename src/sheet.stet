@@ -24,10 +24,19 @@ table Keyword | form: Str {
   charge      | "charge 45 min"
 }
 
+// What one line says.
+type Line =
+  | filling(Temperature)
+  | sea(Temperature)
+  | compressor(LitersPerMinute)
+  | target(Target)
+  | bank(Bank)
+  | entry(Entry)
+
 // The lines whose order matters in a day.
 type Entry = cylinder(Cylinder) | round(Text) | charge(Minutes) | charge_as_needed
 
-// What has been read so far.
+// What has been read so far. The sets have each name as it's seen.
 type Sheet {
   filling: Temperature? = none,
   sea: Temperature? = none,
@@ -36,8 +45,9 @@ type Sheet {
   banks: List<Bank> = [],
   first_unrated_line: Int? = none,
   entries: List<(Int, Entry)> = [],  // Each has its line's number.
-  event_count: Size = 0,
-  listed: Set<(Keyword, Text, Size)> = Set(),
+  bank_names: Set<Text> = Set(),
+  round_names: Set<Text> = Set(),
+  cylinder_names: Set<Text> = Set(),  // Only those since the last round or charge.
 }
 
 pub fn read(text: Str) -> Job {
@@ -55,7 +65,7 @@ pub fn read(text: Str) -> Job {
     cylinders: [],
   }
 
-  if sheet.event_count == 0 {
+  if not sheet.is_day() {
     for (_, entry) in sheet.entries {
       if entry is :cylinder(cylinder) { boat.cylinders.push(cylinder) }
     }
@@ -124,63 +134,115 @@ fn missing(keyword: Keyword) -> SheetError {
   SheetError { message: "a line such as \"{keyword.form}\" is missing" }
 }
 
-fn Sheet.add_line(edit self, line_number: Int, line: Str) {
-  words = unicode.words(line)
-  if words.is_empty() { return }
-  if words[0].starts_with("#") { return check_comment(line) }
+fn Sheet.is_day(self) -> Bool { @entries.any(((_, entry)) => entry is not :cylinder(_)) }
+
+fn Sheet.add_line(edit self, line_number: Int, text: Str) {
+  line = read_line(text) else return
+  match take line {
+    :filling(degrees) => set_once(edit @filling, :filling, degrees)
+    :sea(degrees) => set_once(edit @sea, :sea, degrees)
+    :compressor(rate) => set_once(edit @compressor, :compressor, rate)
+    :target(bar) => set_once(edit @target, :target, bar)
+    :bank(bank) => {
+      list_once(edit @bank_names, :bank, bank.name)
+      if bank.rated is none and @first_unrated_line is none { @first_unrated_line = line_number }
+      @banks.push(bank)
+    }
+    :entry(entry) => @add_entry(line_number, entry)
+  }
+}
+
+// A cylinder that's listed twice could be marked overdue on just one of its lines. In a day, it may
+// be listed again after each round or charge line.
+fn Sheet.add_entry(edit self, line_number: Int, take entry: Entry) {
+  match entry {
+    :cylinder(cylinder) => list_once(edit @cylinder_names, :cylinder, cylinder.name)
+    :round(title) => {
+      list_once(edit @round_names, :round, title)
+      @cylinder_names = Set()
+    }
+    :charge(_) | :charge_as_needed => @cylinder_names = Set()
+  }
+
+  @entries.push((line_number, entry))
+}
+
+fn set_once<T>(edit setting: T?, keyword: Keyword, take value: T) {
+  if setting is not none {
+    fail SheetError { message: "{keyword.name} is listed twice" }
+  }
+
+  setting = value
+}
+
+fn list_once(edit listed: Set<Text>, keyword: Keyword, name: Str) {
+  key = as_seen(name)
+  if listed.has(key) {
+    fail SheetError { message: "{keyword.name} {name} is listed twice" }
+  }
+
+  listed.add(key)
+}
+
+// Returns none for a blank line or a comment.
+fn read_line(text: Str) -> Line? {
+  words = unicode.words(text)
+  if words.is_empty() { return none }
+  if words[0].starts_with("#") {
+    check_comment(text)
+    return none
+  }
+
+  line = line_of(words)
+  check_overdue_name(line)
+  line
+}
+
+fn line_of(words: [Str]) -> Line {
   keyword = Keyword.from_name(words[0].lower_ascii()) else fail SheetError {
     message: "expected filling, sea, compressor, target, bank, cylinder, round or charge, but found \"{words[0]}\"",
   }
 
   lowered = words[1..].map(word => word.lower_ascii())
   match (keyword, lowered.map(word => word[..])[..]) {
-    (:filling, [degrees, "c" | "°c"]) => @filling = temperature(degrees)
-    (:sea, [degrees, "c" | "°c"]) => @sea = temperature(degrees)
-    (:compressor, [rate, "l/min"]) => @compressor = compressor_rate(rate)
-    (:target, [bar, "bar"]) => @target = target_pressure(bar)
-    (:bank, [_, liters, "l", bar, "bar"]) => {
-      @banks.push(Bank { name: name(words[1]), volume: volume(liters), pressure: gauge(bar) })
-      if @first_unrated_line is none { @first_unrated_line = line_number }
-    }
-    (:bank, [_, liters, "l", bar, "bar", "rated", rated, "bar"]) => @banks.push(Bank {
-      name: name(words[1]),
-      volume: volume(liters),
-      pressure: gauge(bar),
-      rated: rating(rated),
-    })
-    (:cylinder, [_, liters, "l", bar, "bar", "rated", rated, "bar"])
-      | (:cylinder, [_, liters, "l", bar, "bar", "rated", rated, "bar", "overdue"]) => @add_entry(
-        line_number,
-        :cylinder(Cylinder {
-          name: name(words[1]),
-          volume: volume(liters),
-          pressure: gauge(bar),
-          rated: rating(rated),
-          is_overdue: is_overdue(words[1], is_marked: lowered.last() == "overdue"),
-        }),
-      )
-    (:round, [_]) => @add_entry(line_number, :round(name(words[1])))
-    (:charge, [minutes, "min"]) => @add_entry(line_number, :charge(charge_time(minutes)))
-    (:charge, ["as", "needed"]) => @add_entry(line_number, :charge_as_needed)
+    (:filling, [degrees, "c" | "°c"]) => :filling(temperature(degrees))
+    (:sea, [degrees, "c" | "°c"]) => :sea(temperature(degrees))
+    (:compressor, [rate, "l/min"]) => :compressor(compressor_rate(rate))
+    (:target, [bar, "bar"]) => :target(target_pressure(bar))
+    (:bank, [_, liters, "l", bar, "bar"]) => :bank(bank_of(words[1], liters, bar, rated: none))
+    (:bank, [_, liters, "l", bar, "bar", "rated", rated, "bar"]) =>
+      :bank(bank_of(words[1], liters, bar, rated))
+    (:cylinder, [_, liters, "l", bar, "bar", "rated", rated, "bar"]) =>
+      :entry(:cylinder(cylinder_of(words[1], liters, bar, rated, is_overdue: false)))
+    (:cylinder, [_, liters, "l", bar, "bar", "rated", rated, "bar", "overdue"]) =>
+      :entry(:cylinder(cylinder_of(words[1], liters, bar, rated, is_overdue: true)))
+    (:round, [_]) => :entry(:round(name(words[1])))
+    (:charge, [minutes, "min"]) => :entry(:charge(charge_time(minutes)))
+    (:charge, ["as", "needed"]) => :entry(:charge_as_needed)
     (:charge, _) => fail SheetError {
       message: "expected a line such as \"{keyword.form}\" or \"charge as needed\"",
     }
     else => fail SheetError { message: "expected a line such as \"{keyword.form}\"" }
   }
-
-  if keyword is :bank | :round and says_overdue(words[1]) {
-    fail SheetError {
-      message: "a {keyword.name}'s name can't say overdue, since only a cylinder's line can be marked",
-    }
-  }
-
-  if keyword is :charge { return }
-  @list_once(keyword, if keyword is :bank | :cylinder | :round { words[1] } else { "" })
 }
 
-fn Sheet.add_entry(edit self, line_number: Int, take entry: Entry) {
-  if entry is not :cylinder(_) { @event_count += 1 }
-  @entries.push((line_number, entry))
+fn bank_of(word: Str, liters: Str, bar: Str, rated: Str?) -> Bank {
+  Bank {
+    name: name(word),
+    volume: volume(liters),
+    pressure: gauge(bar),
+    rated: if rated is some(most) { rating(most) } else { none },
+  }
+}
+
+fn cylinder_of(word: Str, liters: Str, bar: Str, rated: Str, is_overdue: Bool) -> Cylinder {
+  Cylinder {
+    name: name(word),
+    volume: volume(liters),
+    pressure: gauge(bar),
+    rated: rating(rated),
+    is_overdue,
+  }
 }
 
 // Only LF ends a line here, but an editor may break at these too. What follows one would look like
@@ -191,28 +253,25 @@ fn check_comment(line: Str) {
   }
 }
 
-// A cylinder that's listed twice could be marked overdue on just one of its lines. In a day, it may
-// be listed again after each event.
-fn Sheet.list_once(edit self, keyword: Keyword, name: Str) {
-  key = (keyword, as_seen(name), if keyword is :cylinder { @event_count } else { 0 })
-  if @listed.has(key) {
-    subject = "{keyword.name} {name}"
-    fail SheetError { message: "{subject.trim()} is listed twice" }
+// A name such as 7(overdue) may be meant as the mark, so it's refused unless its line has the mark.
+fn check_overdue_name(line: Line) {
+  only_cylinders = "name can't say overdue, since only a cylinder's line can be marked"
+  match line {
+    :entry(:cylinder(cylinder))
+      if not cylinder.is_overdue and says_overdue(cylinder.name) => fail SheetError {
+        message: `the name says overdue, so the line has to end with "overdue"`,
+      }
+    :bank(bank) if says_overdue(bank.name) => fail SheetError {
+      message: "a bank's {only_cylinders}",
+    }
+    :entry(:round(title)) if says_overdue(title) => fail SheetError {
+      message: "a round's {only_cylinders}",
+    }
+    else => {}
   }
-
-  @listed.add(key)
 }
 
 fn says_overdue(name: Str) -> Bool { as_seen(name).contains("overdue") }
-
-// A name such as 7(overdue) may be meant as the mark, so it can't go without one.
-fn is_overdue(name: Str, is_marked: Bool) -> Bool {
-  if not is_marked and says_overdue(name) {
-    fail SheetError { message: `the name says overdue, so the line has to end with "overdue"` }
-  }
-
-  is_marked
-}
 
 fn name(word: Str) -> Text {
   if word.chars.any(c => c.is_unsafe_to_print()) {

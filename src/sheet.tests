@@ -123,6 +123,15 @@ test "a wrong word, unit or number is refused" {
     == "line 4: the compressor's rate has to be from 1 to 100000 L/min"
 }
 
+test "of two mistakes on a line, a wrong word comes before the mark, and the mark before a repeat" {
+  expect refusal(each("bank overdue 0 L 9 bar", "cylinder overdue 0 L 9 bar rated 0 bar"))
+    == "line 4: a size has to be from 0.1 to 100000 L"
+  expect refusal("bank overdue 5 L 9 bar rated 0 bar")
+    == "line 4: a rated pressure has to be from 1 to 500 bar"
+  expect refusal("cylinder overdue {tank} overdue\ncylinder overdue {tank}")
+    == `line 5: the name says overdue, so the line has to end with "overdue"`
+}
+
 test "a bank's rating is from 1 to 500 bar" {
   expect refusal("bank A 50 L 9 bar rated {each("1", "500")} bar") == "accepted"
   expect refusal("bank A 50 L 9 bar rated {each("0.9", "500.1")} bar")
