@@ -11,10 +11,13 @@ fn expect_page(input: Str, page: Str) {
   })
 }
 
+// The sheet is refused in the same way from a file and from standard input.
 fn expect_refusal(input: [u8], message: Str) {
+  refused = CommandResult { exit_code: 1, stderr: "cascade: {message}\n" }
   with_tool(() => {
-    expect run_command("", input: input)
-      == CommandResult { exit_code: 1, stderr: "cascade: {message}\n" }
+    write_file("sheet.txt", input)
+    expect run_command("sheet.txt") == refused
+    expect run_command("", input: input) == refused
   })
 }
 
@@ -260,47 +263,11 @@ test "a warm sea lowers the stop, and a cylinder that's already past it is point
 }
 
 test "a mistake prints no plan, and has its own exit code" with scenarios {
-  with_tool(() => {
-    expect run_command("", input: settings + "bank A 0 L 300 bar") == CommandResult {
-      exit_code: 1,
-      stderr: "cascade: line 4: a size has to be from 0.1 to 100000 L\n",
-    }
-
-    expect run_command("nowhere")
-      == CommandResult { exit_code: 2, stderr: "cascade: \"nowhere\": no such file or folder\n" }
-    expect run_command("--fast").exit_code == 2
-  })
+  expect_refusal(settings + "bank A 0 L 300 bar", "line 4: a size has to be from 0.1 to 100000 L")
 }
 
 test "a sheet that isn't UTF-8 gets no plan" with scenarios {
-  with_tool(() => {
-    write_file("latin1.txt", concat([small_sheet, "\n# 35 ", [0xb0], "C"]))
-    expect run_command("latin1.txt")
-      == CommandResult { exit_code: 1, stderr: "cascade: the sheet isn't UTF-8 text\n" }
-  })
-}
-
-test "each round of a day has a page of its own, and a mark in a later one counts" with scenarios {
-  input = """
-    bank A 50 L 310 bar rated 300 bar
-    bank B 1 L 1 bar rated 1 bar
-    round first
-    cylinder Red 12 L 50 bar rated 232 bar
-    cylinder Blue 12 L 40 bar rated 232 bar
-    round second
-    cylinder RED 12 L 50 bar rated 232 bar overdue
-    cylinder Blue 12 L 70 bar rated 232 bar
-    """
-
-  with_tool(() => {
-    page = run_command("", input: settings + input).stdout
-    expect page.starts_with(
-      "WARNING: bank A is already above its rated 300.0 bar.\n\nROUND first\n\nDO NOT FILL cylinder Red:"
-    )
-    expect page.contains("none.\n\nROUND second\n\nDO NOT FILL cylinder RED:")
-    expect page.contains("(bank 310.0 -> 250.3)") and page.contains("(bank 250.3 -> 211.0)")
-    expect page.count("Connect cylinder") == 2 and page.count("Connect cylinder Blue") == 2
-  })
+  expect_refusal(concat([small_sheet, "\n# 35 ", [0xb0], "C"]), "the sheet isn't UTF-8 text")
 }
 
 test "a cylinder whose rating changes between rounds gets no plan" with scenarios {
@@ -315,12 +282,7 @@ test "a cylinder whose rating changes between rounds gets no plan" with scenario
     cylinder red 12 L 50 bar rated 232 bar
     """
 
-  with_tool(() => {
-    expect run_command("", input: input) == CommandResult {
-      exit_code: 1,
-      stderr: "cascade: line 8: cylinder red has another size or rating on line 6\n",
-    }
-  })
+  expect_refusal(input, "line 8: cylinder red has another size or rating on line 6")
 }
 
 test "a day of charges takes the highest reading first, and shows only the time it needs"
@@ -362,13 +324,10 @@ test "a day of charges takes the highest reading first, and shows only the time 
 }
 
 test "a day with a bank that isn't rated gets no plan" with scenarios {
-  with_tool(() => {
-    expect run_command("", input: settings + "charge 30 min\nbank A 50 L 100 bar\n")
-      == CommandResult {
-        exit_code: 1,
-        stderr: "cascade: line 5: in a day, a bank's line has to end with a rating, such as \"rated 300 bar\"\n",
-      }
-  })
+  expect_refusal(
+    settings + "charge 30 min\nbank A 50 L 100 bar\n",
+    `line 5: in a day, a bank's line has to end with a rating, such as "rated 300 bar"`,
+  )
 }
 
 test "a day has its rounds and charges in order, and ends with their totals" with scenarios {
@@ -513,27 +472,29 @@ test "each charge as needed is just enough for the round after it" with scenario
 
 test "a bank above its rating is used, and a cylinder that's marked later isn't filled"
     with scenarios {
+  red = each("Red", "RED")
+  (charge, charge_list) =
+    each(("charge as needed", "CHARGE THE BANKS\nThere's nothing to charge.\n\n"), ("", ""))
+  (full_bank, its_row) = each(("", ""), ("bank B 1 L 1 bar rated 1 bar", "\nB        1.0    1.0"))
   input = """
     filling 35 C
     sea 26 C
     compressor 250 L/min
     bank A 50 L 310 bar rated 300 bar
-    charge as needed
+    {full_bank}
+    {charge}
     round first
     cylinder Red 12 L 50 bar rated 232 bar
     cylinder Blue 12 L 40 bar rated 232 bar
     round second
-    cylinder Red 12 L 50 bar rated 232 bar overdue
+    cylinder {red} 12 L 50 bar rated 232 bar overdue
     cylinder Blue 12 L 70 bar rated 232 bar
     """
 
   page = """
     WARNING: bank A is already above its rated 300.0 bar.
 
-    CHARGE THE BANKS
-    There's nothing to charge.
-
-    ROUND first
+    {charge_list}ROUND first
 
     DO NOT FILL cylinder Red: it's overdue for testing.
 
@@ -547,14 +508,14 @@ test "a bank above its rating is used, and a cylinder that's marked later isn't 
     Blue      full    232.0      232.0                 222.3
 
     Bank  Before  After
-    A      310.0  250.3
+    A      310.0  250.3{its_row}
 
     1 full, 0 short.
     Compressor time remaining: none.
 
     ROUND second
 
-    DO NOT FILL cylinder Red: it's overdue for testing.
+    DO NOT FILL cylinder {red}: it's overdue for testing.
 
     VALVE CHECKLIST, at 35.0 C
     Close each valve when the cylinder reads the pressure shown, or sooner if the air stops flowing.
@@ -566,7 +527,7 @@ test "a bank above its rating is used, and a cylinder that's marked later isn't 
     Blue      short   232.0      211.0                 202.3      232.0
 
     Bank  Before  After
-    A      250.3  211.0
+    A      250.3  211.0{its_row}
 
     0 full, 1 short.
     Compressor time remaining: 1 min at 250 L/min.
@@ -641,10 +602,7 @@ test "a second target, or one that's out of range or badly formed, gets no plan"
     ("{rack}target 200\n", `line 6: expected a line such as "target 200 bar"`),
   )
 
-  with_tool(() => {
-    expect run_command("", input: settings + lines)
-      == CommandResult { exit_code: 1, stderr: "cascade: {message}\n" }
-  })
+  expect_refusal(settings + lines, message)
 }
 
 test "a target sets each cylinder's stop, and what a short one is topped up to" with scenarios {
@@ -918,10 +876,7 @@ test "a single sheet that lists an overdue Ali again as ALİ gets no plan" with 
     cylinder ALİ 12 L 50 bar rated 200 bar
     """
 
-  with_tool(() => {
-    expect run_command("", input: settings + input)
-      == CommandResult { exit_code: 1, stderr: "cascade: line 6: cylinder ALİ is listed twice\n" }
-  })
+  expect_refusal(settings + input, "line 6: cylinder ALİ is listed twice")
 }
 
 test "each rating in the summary that can't give the target has a line, lowest first"
@@ -1432,11 +1387,11 @@ test "a charge as needed that's followed by another charge gets no plan" with sc
   )
 }
 
-test "a file that's missing is named, and has its own exit code" with scenarios {
+test "a missing file or a wrong option has another exit code than a mistake" with scenarios {
+  file = each("nowhere", "nowhere.txt")
   with_tool(() => {
-    expect run_command("nowhere.txt") == CommandResult {
-      exit_code: 2,
-      stderr: "cascade: \"nowhere.txt\": no such file or folder\n",
-    }
+    expect run_command(file)
+      == CommandResult { exit_code: 2, stderr: "cascade: \"{file}\": no such file or folder\n" }
+    expect run_command("--fast").exit_code == 2
   })
 }
