@@ -3,8 +3,7 @@ import unicode
 import ./boat { Day }
 import ./charge { Charge, refill_minutes }
 import ./report { duration, report }
-import ./schedule { Schedule, is_safe_day, is_safe_stage }
-import ./summary { compressor_minutes, count_full, count_short, summarize }
+import ./schedule { Schedule, Totals, is_safe_day }
 
 pub fn day_report(day: Day, schedule: Schedule) -> Text {
   proved require is_safe_day(day, schedule)
@@ -17,7 +16,7 @@ pub fn day_report(day: Day, schedule: Schedule) -> Text {
     })
   }
 
-  sections.push(totals(schedule))
+  sections.push(day_totals(schedule.totals(), refill_minutes(schedule.evening)))
   sections.filter(section => not section.is_empty()).join("\n")
 }
 
@@ -47,28 +46,13 @@ fn charge_list(day: Day, charge: Charge) -> Text {
   text
 }
 
-fn totals(schedule: Schedule) -> Text {
-  proved require every stage in schedule.stages { is_safe_stage(stage) }
-
-  var full = 0, short = 0, charging = 0, topping_up = 0
-  for stage in schedule.stages {
-    match stage.action {
-      :round(_, plan) => {
-        rows = summarize(stage.station, plan)
-        full += count_full(rows)
-        short += count_short(rows)
-        topping_up += compressor_minutes(rows, stage.station.boat.compressor)
-      }
-      :charge(charge) => charging += charge.minutes
-    }
-  }
-
+fn day_totals(totals: Totals, refill: Int) -> Text {
   """
     THE DAY
-    {full} full, {short} short.
-    Charging the banks: {time_or_none(charging)}.
-    Topping up short cylinders: {time_or_none(topping_up)}.
-    Refilling the banks afterwards: {time_or_none(refill_minutes(schedule.evening))}.
+    {totals.full} full, {totals.short} short.
+    Charging the banks: {time_or_none(totals.charging_minutes)}.
+    Topping up short cylinders: {time_or_none(totals.topping_up_minutes)}.
+    Refilling the banks afterwards: {time_or_none(refill)}.
 
     """
 }

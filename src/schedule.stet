@@ -5,7 +5,7 @@ import ./gas { Density }
 import ./plan { Plan, ends_as_stepped, is_safe }
 import ./search { best_plan, sparing_plan, work_per_phase }
 import ./station { Station }
-import ./summary { count_full, count_short, summarize }
+import ./summary { compressor_minutes, count_full, count_short, summarize }
 
 pub type Action = round(name: Text, plan: Plan) | charge(Charge)
 
@@ -15,8 +15,9 @@ pub data Stage { station: Station, action: Action }
 // There's a stage for each event. The stations have the banks before the first and after the last.
 pub data Schedule { morning: Station, stages: List<Stage>, evening: Station }
 
-// Whether a round that has air enough saves steps, or saves the high banks for a later round.
-type Style = short_checklists | sparing
+// A round that has air enough saves steps in the usual plan. In the sparing plan, it saves the high
+// banks for a later round.
+type Style = usual | sparing
 
 spec fn is_marked_overdue(events: [Event], key: Text) -> Bool {
   any event in events {
@@ -227,29 +228,40 @@ fn plan_in_style(day: Day, style: Style, work: Int) -> Schedule {
   Schedule { morning, stages, evening: now }
 }
 
-// Every schedule of a day has the same cylinders, so the one with fewer short fills more.
-fn Schedule.short_count(self) -> Size {
+// The sums of the stages' own figures, so a cylinder counts once for each round.
+pub data Totals { full: Size, short: Size, charging_minutes: Int, topping_up_minutes: Int }
+
+pub fn Schedule.totals(self) -> Totals {
   proved require every stage in @stages { is_safe_stage(stage) }
 
-  var short: Size = 0
+  var totals = Totals { full: 0, short: 0, charging_minutes: 0, topping_up_minutes: 0 }
   for stage in @stages {
-    :round(_, plan) = stage.action else continue
-    short += count_short(summarize(stage.station, plan))
+    match stage.action {
+      :round(_, plan) => {
+        rows = summarize(stage.station, plan)
+        totals.full += count_full(rows)
+        totals.short += count_short(rows)
+        totals.topping_up_minutes += compressor_minutes(rows, stage.station.boat.compressor)
+      }
+      :charge(charge) => totals.charging_minutes += charge.minutes
+    }
   }
 
-  short
+  totals
 }
 
+// Every schedule of a day has the same cylinders, so the one with fewer short fills more.
 pub fn plan_day(day: Day, work: Int = work_per_phase) -> Schedule {
   claim is_safe_day(day, result)
-  claim if plan_in_style(day, :sparing, work).short_count() returns short {
-    result.short_count() <= short
+  claim if plan_in_style(day, :sparing, work).totals() returns totals {
+    result.totals().short <= totals.short
   }
 
-  claim result.short_count() <= plan_in_style(day, :short_checklists, work).short_count()
+  claim result.totals().short <= plan_in_style(day, :usual, work).totals().short
 
-  usual = plan_in_style(day, :short_checklists, work)
-  if usual.short_count() == 0 { return usual }
+  usual = plan_in_style(day, :usual, work)
+  short = usual.totals().short
+  if short == 0 { return usual }
   sparing = plan_in_style(day, :sparing, work)
-  if sparing.short_count() < usual.short_count() { sparing } else { usual }
+  if sparing.totals().short < short { sparing } else { usual }
 }
