@@ -2,7 +2,8 @@
 import unicode
 import ./boat { Day }
 import ./charge { Charge, refill_minutes }
-import ./report { duration, report }
+import ./layout { duration, join_sections }
+import ./report { report }
 import ./schedule { Schedule, Totals, is_safe_day }
 
 pub fn day_report(day: Day, schedule: Schedule) -> Text {
@@ -17,7 +18,7 @@ pub fn day_report(day: Day, schedule: Schedule) -> Text {
   }
 
   sections.push(day_totals(schedule.totals(), refill_minutes(schedule.evening)))
-  sections.filter(section => not section.is_empty()).join("\n")
+  join_sections(sections)
 }
 
 fn warnings(day: Day) -> Text {
@@ -50,13 +51,9 @@ fn day_totals(totals: Totals, refill: Int) -> Text {
   """
     THE DAY
     {totals.full} full, {totals.short} short.
-    Charging the banks: {time_or_none(totals.charging_minutes)}.
-    Topping up short cylinders: {time_or_none(totals.topping_up_minutes)}.
-    Refilling the banks afterwards: {time_or_none(refill)}.
+    Charging the banks: {duration(totals.charging_minutes)}.
+    Topping up short cylinders: {duration(totals.topping_up_minutes)}.
+    Refilling the banks afterwards: {duration(refill)}.
 
     """
-}
-
-fn time_or_none(minutes: Int) -> Text {
-  if minutes == 0 { "none" } else { duration(minutes) }
 }

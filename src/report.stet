@@ -2,6 +2,7 @@
 import unicode
 import ./gas { Pressure }
 import ./instruction { Instruction, instructions_for }
+import ./layout { duration, join_sections }
 import ./plan { Plan, ends_as_stepped, is_safe }
 import ./station { Station, safe_pressure }
 import ./summary {
@@ -13,15 +14,13 @@ pub fn report(station: Station, plan: Plan) -> Text {
   proved require is_safe(station, plan.steps), ends_as_stepped(station, plan)
 
   rows = summarize(station, plan)
-  sections = [
+  join_sections([
     warnings(station),
     checklist(station, instructions_for(station, plan.steps)),
     cylinders_after(station, rows),
     banks_after(station, bank_readings(station, plan)),
     totals(station, rows),
-  ]
-
-  sections.filter(section => not section.is_empty()).join("\n")
+  ])
 }
 
 fn warnings(station: Station) -> Text {
@@ -123,18 +122,7 @@ fn banks_after(station: Station, readings: [Pressure]) -> Text {
 }
 
 fn totals(station: Station, rows: [Row]) -> Text {
-  minutes = compressor_minutes(rows, station.boat.compressor)
-  time = if minutes == 0 {
-    "none"
-  } else {
-    "{duration(minutes)} at {station.boat.compressor.text().without_trailing_zeros()} L/min"
-  }
-
+  rate = station.boat.compressor.text().without_trailing_zeros()
+  time = duration(compressor_minutes(rows, station.boat.compressor), suffix: " at {rate} L/min")
   "{count_full(rows)} full, {count_short(rows)} short.\nCompressor time remaining: {time}.\n"
 }
-
-pub fn duration(minutes: Int) -> Text {
-  if minutes < 60 { "{minutes} min" } else { "{minutes / 60} h {minutes % 60} min" }
-}
-
-expect duration(59) == "59 min" and duration(60) == "1 h 0 min" and duration(135) == "2 h 15 min"
