@@ -1,5 +1,5 @@
 import ./boat { Minutes }
-import ./plan { Connection, carry_out }
+import ./by_hand { by_hand }
 import ./helpers { UsualTarget, random_day, read_day, settings, station_of, with_target }
 
 // How many cylinders are full in the round after event `at`, if these charges take that one's
@@ -83,14 +83,6 @@ test "no air is charged for a cylinder that's marked overdue later" {
 
   :charge(charge) = plan_day(day).stages[0].action else panic("each event has its stage")
   expect charge.boosts == []
-}
-
-// The plain cascade, as a crew would do it by hand. It's kept apart from the search's own.
-fn by_hand(station: Station) -> Plan {
-  rows = summarize(station, carry_out(station, [])).sorted_by(row => row.missing)
-  banks = List.filled_by(station.banks.size, at => Size(at)).sorted_by(at => station.banks[at])
-  made = rows.flat_map(row => banks.map(bank => Connection { bank, cylinder: row.cylinder }))
-  carry_out(station, made)
 }
 
 // A slow model of a day. It returns how many are filled, and what's done at each event.

@@ -1,4 +1,5 @@
 import ./boat { Boat, Cylinder }
+import ./by_hand { banks_lowest_first, by_hand, cylinders_by_need, fill_in_turn }
 import ./helpers { random_station, real_station, station_of }
 import ./summary { minutes_to_deliver }
 
@@ -27,17 +28,10 @@ fn best_possible(station: Station, made: [Connection]) -> (Int, Int) {
 }
 
 fn score_in_turn(station: Station, cylinders: [Size], banks: [Size]) -> (Int, Int) {
-  made = cylinders.flat_map(cylinder => banks.map(bank => Connection { bank, cylinder }))
-  score(station, carry_out(station, made))
+  score(station, fill_in_turn(station, cylinders, banks))
 }
 
-// What a crew would do with no search: the cylinders that lack least first, each from the lowest
-// bank up. It's kept apart from `cascade`, so that a worse start can't pass for a greater gain.
-fn plain_score(station: Station) -> (Int, Int) {
-  rows = summarize(station, carry_out(station, [])).sorted_by(row => row.missing)
-  banks = positions(station.boat.banks.size).sorted_by(at => station.boat.banks[at].pressure)
-  score_in_turn(station, rows.map(row => row.cylinder), banks)
-}
+fn plain_score(station: Station) -> (Int, Int) { score(station, by_hand(station)) }
 
 // Every way to place `items` among `others`, which keep their order.
 fn orders(items: [Size], others: [Size] = []) -> List<List<Size>> {
@@ -184,15 +178,14 @@ test "nor is it worse than the plain cascade on a real boat" (seed: u16, work: u
 
 // A crew that gives no air to a cylinder unless that fills it.
 fn full_if_choosy(station: Station) -> Int {
-  rows = summarize(station, carry_out(station, [])).sorted_by(row => row.missing)
-  banks = positions(station.boat.banks.size).sorted_by(at => station.boat.banks[at].pressure)
+  (cylinders, banks) = (cylinders_by_need(station), banks_lowest_first(station))
   var chosen = List<Size>()
-  for row in rows {
-    (short, _) = score_in_turn(station, chosen + [row.cylinder], banks)
-    if short < score_in_turn(station, chosen, banks).0 { chosen.push(row.cylinder) }
+  for cylinder in cylinders {
+    (short, _) = score_in_turn(station, chosen + [cylinder], banks)
+    if short < score_in_turn(station, chosen, banks).0 { chosen.push(cylinder) }
   }
 
-  rows.size - score_in_turn(station, chosen, banks).0
+  cylinders.size - score_in_turn(station, chosen, banks).0
 }
 
 test "it fills as many as a crew that passes over each cylinder that it can't fill" (
