@@ -10,9 +10,14 @@ test "following a day's page keeps the rules and gives the figures that it shows
   plan_and_follow(random_day(seed, seed % 5, seed % 9))
 }
 
-test "the same holds on a boat of a real size" { plan_and_follow(random_day(each(0..5), 6, 30)) }
+test "following a day's page keeps the rules and gives its figures on a boat of a real size" {
+  plan_and_follow(random_day(each(0..5), 6, 30))
+}
 
-test "the same holds with a target" (seed: u16, target: UsualTarget) {
+test "following a day's page keeps the rules and gives its figures with a target" (
+  seed: u16,
+  target: UsualTarget,
+) {
   plan_and_follow(with_target(random_day(seed, seed % 5, seed % 9), target))
 }
 
@@ -24,7 +29,7 @@ type Turn =
 type Turns = List<Turn> where it.size <= 6
 type Fleet = List<(Volume, Rating)> where it.size > 0
 
-test "the same holds for any day that can be entered" (
+test "following the page of any day that can be entered keeps the rules and gives its figures" (
   boat: Boat,
   fleet: Fleet,
   turns: Turns,

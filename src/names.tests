@@ -7,7 +7,7 @@ test "an invisible character doesn't make an overdue cylinder a new one" {
     == "line 5: cylinder {twin} is listed twice"
 }
 
-test "nor does a blank that Unicode doesn't call ignorable" {
+test "a blank that Unicode doesn't call ignorable doesn't make an overdue cylinder a new one" {
   twin = each("A1\u{2800}", "A1\u{fff9}", "A1\u{fffc}")
   expect refusal("cylinder A1 {tank} overdue\ncylinder {twin} {tank}")
     == "line 5: cylinder {twin} is listed twice"

@@ -25,8 +25,23 @@ fn named_station(take boat: Boat) -> Station {
   Station(boat)
 }
 
-test "the same holds for any sheet that can be entered" (boat: Boat) {
+test "following the page of any sheet that can be entered keeps the rules and gives its pressures" (
+  boat: Boat,
+) {
   station = named_station(boat)
+  follow(station.boat, report(station, best_plan(station, work: 5_000)))
+}
+
+test "following the page keeps the rules and gives its pressures on a boat of a real size" {
+  station = random_station(each(0..5), 6, 30)
+  follow(station.boat, report(station, best_plan(station, work: 20_000)))
+}
+
+test "following the page keeps the rules and gives its pressures with a usual target" (
+  seed: u16,
+  target: UsualTarget,
+) {
+  station = Station(Boat { ..random_station(seed, 1 + seed % 5, seed % 13).boat, target })
   follow(station.boat, report(station, best_plan(station, work: 5_000)))
 }
 
@@ -35,16 +50,6 @@ test "rounding doesn't build up over many steps" {
   cylinders = List.filled_by(41, at => "cylinder C{at} 0.1 L 0 bar rated 1 bar")
   station = station_of([(banks + cylinders).join("\n")])
   follow(station.boat, report(station, best_plan(station, work: 0)))
-}
-
-test "the same holds on a boat of a real size" {
-  station = random_station(each(0..5), 6, 30)
-  follow(station.boat, report(station, best_plan(station, work: 20_000)))
-}
-
-test "the same holds with a target that a boat might promise" (seed: u16, target: UsualTarget) {
-  station = Station(Boat { ..random_station(seed, 1 + seed % 5, seed % 13).boat, target })
-  follow(station.boat, report(station, best_plan(station, work: 5_000)))
 }
 
 test "a cylinder is full from the target's reading up, and is only warned about past its rating" {
@@ -89,11 +94,14 @@ test "however warm or cool the banks are, doing as the page says overfills no cy
   expect_no_overfill(random_station(seed, banks, cylinders), banks_at)
 }
 
-test "nor does it on any sheet that can be entered" (boat: Boat, banks_at: Temperature) {
+test "doing as the page says overfills no cylinder on any sheet that can be entered" (
+  boat: Boat,
+  banks_at: Temperature,
+) {
   expect_no_overfill(named_station(boat), banks_at)
 }
 
-test "nor with a target that a boat might promise" (
+test "doing as the page says overfills no cylinder with a usual target" (
   seed: u16,
   target: UsualTarget,
   banks_at: Temperature,
@@ -101,7 +109,7 @@ test "nor with a target that a boat might promise" (
   expect_no_overfill(Station(Boat { ..random_station(seed, 3, 6).boat, target }), banks_at)
 }
 
-test "nor on a boat of a real size, with the coldest, the hottest or ordinary banks" {
+test "doing as the page says overfills no cylinder of a real boat, with cold, hot or usual banks" {
   expect_no_overfill(random_station(each(0..5), 6, 30), each(-20, 26, 80))
 }
 

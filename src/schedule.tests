@@ -35,11 +35,11 @@ test "a charge as needed fills as many as full banks would, and a minute less do
   expect_just_enough(random_day(seed, 1 + seed % 3, 2 + seed % 7), work: 2_000)
 }
 
-test "the same holds on a boat of a real size" {
+test "a charge as needed is just enough on a boat of a real size" {
   expect_just_enough(random_day(each(0..3), 4, 19), work: 20_000)
 }
 
-test "the same holds with a target" (seed: u16, target: UsualTarget) {
+test "a charge as needed is just enough with a target" (seed: u16, target: UsualTarget) {
   expect_just_enough(with_target(random_day(seed, 1 + seed % 3, 2 + seed % 7), target), work: 2_000)
 }
 
@@ -127,7 +127,7 @@ fn with_larger_banks(take day: Day, times: Int) -> Day {
   day
 }
 
-test "a day gets its sparing plan if that fills more, and otherwise the shorter checklists" (
+test "a day gets its sparing plan if that fills more, and otherwise its usual one" (
   seed: u16,
   target: UsualTarget?,
 ) {
@@ -136,7 +136,7 @@ test "a day gets its sparing plan if that fills more, and otherwise the shorter 
   expect_better_plan(day, work: 2_000)
 }
 
-test "the same holds on 100 days with no charge, and some of them need the sparing plan" {
+test "100 days with no charge each get the better plan, and for some that's the sparing one" {
   set_time_limit(120s)
   var spared = 0
   for seed in 0..100 {

@@ -109,7 +109,7 @@ test "a large sheet fills all that it can, and the cylinders that it can't get w
   }
 }
 
-test "nor does it spend its air on cylinders that the banks start only just high enough for" {
+test "a large sheet spends no needed air on cylinders that the banks are only just high enough for" {
   set_time_limit(120s)
   lines = List.filled_by(8, at => "bank {at} 600 L 300 bar")
     + List.filled_by(500, at => "cylinder {at} 12 L 50 bar rated 200 bar")
@@ -154,7 +154,7 @@ test "cylinders that no bank starts high enough for never cost a real boat a ful
   expect_none_is_lost(real_station(seed), others, work)
 }
 
-test "nor do they on any sheet that can be entered" (
+test "cylinders that no bank starts high enough for never cost any sheet a full one" (
   boat: Boat,
   others: List<(u8, Cylinder)>,
   work: u8,
@@ -171,7 +171,10 @@ test "it's never worse than the plain cascade, however little it may search" (
   expect score(station, best_plan(station, work)) <= score(station, plain)
 }
 
-test "nor is it worse than the plain cascade on a real boat" (seed: u16, work: u16) {
+test "on a real boat, the search is never worse than the plain cascade by hand" (
+  seed: u16,
+  work: u16,
+) {
   station = real_station(seed)
   expect score(station, best_plan(station, work)) <= plain_score(station)
 }
