@@ -14,6 +14,28 @@ sheet() {
   }'
 }
 
+# In the plan $1 for sheet.txt, no overdue cylinder is connected. Each other's "Never go above" is
+# its rating, or $2 bar if that's lower, and each step closes at a reading within it.
+check_steps() {
+  awk -v most="$2" '
+    NR == FNR {
+      if ($1 == "cylinder" && $NF != "overdue") stop[$2 ","] = $8 < most ? $8 : most
+      next
+    }
+    $1 == "Connect" {
+      if (!($3 in stop)) { print "overdue: " $0; exit 1 }
+      limit = stop[$3]
+      if ($(NF - 1) != limit) { print "wrong stop: " $0; exit 1 }
+    }
+    $4 == "Open" {
+      steps++
+      if (!match($0, /close at [0-9.]+ bar/)) { print "no reading: " $0; exit 1 }
+      if (substr($0, RSTART + length("close at ")) + 0 > limit + 0) { print "unsafe: " $0; exit 1 }
+    }
+    END { if (!steps) exit 1 }
+  ' sheet.txt "$1"
+}
+
 check() {
   sheet "$1" "$2" > sheet.txt
   "$PROGRAM" sheet.txt > plan.txt
@@ -23,17 +45,7 @@ check() {
   awk '$1 == "cylinder" && $NF != "overdue" { print $2 }' sheet.txt > expected
   awk '$2 == "full" || $2 == "short" { print $1 }' plan.txt | cmp - expected
 
-  # No overdue cylinder is connected, and each step closes at a reading within its rating.
-  awk '
-    NR == FNR { if ($1 == "cylinder") rated[$2 ","] = $NF == "overdue" ? 0 : $8; next }
-    $1 == "Connect" { limit = rated[$3] }
-    $4 == "Open" {
-      steps++
-      if (!match($0, /close at [0-9.]+ bar/)) { print "no reading: " $0; exit 1 }
-      if (substr($0, RSTART + length("close at ")) + 0 > limit + 0) { print "unsafe: " $0; exit 1 }
-    }
-    END { if (!steps) exit 1 }
-  ' sheet.txt plan.txt
+  check_steps plan.txt 500
 }
 
 check 4 30
@@ -41,16 +53,7 @@ check 50 10000
 
 # A target of 200 bar needs 208.6, so no step passes that, or the 207 that half are rated for.
 { cat sheet.txt; echo 'target 200 bar'; } | "$PROGRAM" > target_plan.txt
-awk '
-  NR == FNR { if ($1 == "cylinder") stop[$2 ","] = $8 == 207 ? 207 : 208.6; next }
-  $1 == "Connect" { limit = stop[$3]; if ($(NF - 1) != limit) { print "wrong stop: " $0; exit 1 } }
-  $4 == "Open" {
-    steps++
-    if (!match($0, /close at [0-9.]+ bar/)) { print "no reading: " $0; exit 1 }
-    if (substr($0, RSTART + length("close at ")) + 0 > limit) { print "too high: " $0; exit 1 }
-  }
-  END { if (!steps) exit 1 }
-' sheet.txt target_plan.txt
+check_steps target_plan.txt 208.6
 
 # 5,000 more cylinders, rated as high as the highest bank, cost none of those that were filled.
 awk 'BEGIN { for (i = 1; i <= 5000; i++) printf "cylinder S%d 7 L 50 bar rated 300 bar\n", i }' |
