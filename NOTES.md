@@ -20,8 +20,8 @@
 8. With the banks at the filling temperature, a step that doesn't say STOP is still safe if its
    valve is left open. This assumes that the step starts as planned, so no step says STOP just to
    allow for air that a rounded reading left in its bank.
-9. No charge takes a bank above its rating, or counts on more air than the compressor delivers in the
-   time shown. That time is never more than the sheet allows.
+9. No charge takes a bank above its rating, or counts on more air than the compressor delivers in
+   the time shown. That time is never more than the sheet allows.
 10. Adding cylinders that no bank starts high enough to fill never lowers the number that a single
     sheet fills.
 11. A day never fills fewer cylinders than its sparing plan would.
@@ -36,8 +36,8 @@ These are the ones that neither SPEC.md nor README.md gives.
 
 - A sheet may have pressures from 0 to 500 bar, ratings from 1 to 500 bar, temperatures from -20 to
   80 °C, sizes from 0.1 to 100,000 L, and a compressor of 1 to 100,000 L/min.
-- A sheet with any word that isn't understood gets no plan. Nor does one that names a bank or a round
-  twice, or a cylinder twice on a single sheet or in one round.
+- A sheet with any word that isn't understood gets no plan. Nor does one that names a bank or a
+  round twice, or a cylinder twice on a single sheet or in one round.
 - A name needs a visible character, and can't have a control character. Invisible characters don't
   tell two names apart. A name is printed as its own line spells it.
 - Lines end with LF or CR LF. A comment with any other line break inside it is refused, since it
