@@ -70,7 +70,7 @@ fn Search.improve(self, take start: Order, phase: Phase) -> Order {
     if rng.chance(0.3) { varied.vary(edit rng) }
     varied_cost = @cost(varied, phase)
     edit earlier_cost = history[tried % history.size]
-    if varied_cost <= max(current_cost, earlier_cost) {
+    if varied_cost <= current_cost or varied_cost <= earlier_cost {
       current = varied
       current_cost = varied_cost
     }
